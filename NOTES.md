@@ -1,0 +1,16 @@
+# Notes
+
+## Open questions
+- **Is a short burst at the very end of a log a spike, or the start of a real jump?** The readings
+  can't tell. It's treated as a spike, at either end, since one wild value ruins a chart's scale. So
+  a chart of a running firing shows a real jump only once it has lasted for more than half a window.
+
+## Rules that must always hold
+1. Each cleaned reading is exactly what I'd get by sorting its window and taking the middle value.
+2. On a steady stretch, an isolated spike shorter than half the window disappears, even at an end
+   of the log.
+3. A clean jump between two lasting temperatures stays just as sharp, and happens at the same
+   moment. A temperature is lasting if it holds for more than half the window.
+4. I get one reading back for each that I put in, and never a temperature that the kiln didn't log
+   near that moment.
+5. No log crashes my program, however short, long or wild it is.
