@@ -1,0 +1,8 @@
+// The types that the filter and its plain version share.
+
+// Tenths of a degree, from -3276.8 to 3276.7, which covers a kiln in Celsius or in Fahrenheit.
+// Sixteen of these fit in a vector of 32 bytes.
+pub type Temperature = i16
+
+// How many readings each median is taken from.
+pub type Window = Int where 3 <= it <= 9 and it % 2 == 1
