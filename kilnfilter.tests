@@ -1,0 +1,80 @@
+import random
+
+const windows: List<Window> = [3, 5, 7, 9]
+const coldest = Temperature.min_value()
+const hottest = Temperature.max_value()
+
+test "a spike goes, and the drop from an open door stays" {
+  expect clean([9000, 9000, 32000, 9000, 9000, 6500, 6500, 6500], 3)
+    == [9000, 9000, 9000, 9000, 9000, 6500, 6500, 6500]
+}
+
+test "only 3, 5, 7 and 9 are windows" {
+  for size in -3..=20 {
+    expect (Window.of(size) is not none) == [3, 5, 7, 9].has(size)
+  }
+}
+
+test "it agrees with sorting on any log" (log: List<Temperature>, window: Window) {
+  expect clean(log, window) == plain.clean(log, window)
+}
+
+// Three values make many ties, and 65,536 cover the whole range of a Temperature.
+test "it agrees with sorting at every length up to 100" (seed: u32) {
+  var rng = random.new(seed)
+  window = windows[rng.below(windows.size)]
+  spread = if rng.chance(0.5) { 3 } else { 65_536 }
+  for size in 0..=100 {
+    log = List.filled_by(size, _ => Temperature(rng.below(spread) - spread / 2))
+    expect clean(log, window) == plain.clean(log, window)
+  }
+}
+
+test "a spike shorter than half the window disappears, wherever it is" {
+  window = each(windows)
+  wild = each(coldest, hottest)
+  steady = List.filled(45, Temperature(9000))
+  for length in 1..=window / 2 {
+    for start in 0..=steady.size - length {
+      var log = copy steady
+      log[start..start + length].fill(wild)
+      expect clean(log, window) == steady
+    }
+  }
+}
+
+test "a jump between lasting temperatures is untouched, wherever it is" {
+  window = each(windows)
+  after = each(Temperature(6500), 9001, coldest, hottest)
+  lasting = window / 2 + 1
+  for moment in lasting..=45 - lasting {
+    log = List.filled_by(45, at => if at < moment { Temperature(9000) } else { after })
+    expect clean(log, window) == log
+  }
+}
+
+test "a door that's open for just over half the window stays visible" {
+  window = each(windows)
+  var log = List.filled(45, Temperature(9000))
+  log[20..20 + window / 2 + 1].fill(6500)
+  expect clean(log, window) == log
+}
+
+test "a steady climb is only flattened at the two ends" {
+  expect clean([1, 2, 3, 4, 5, 6, 7, 8, 9], 5) == [3, 3, 3, 4, 5, 6, 7, 7, 7]
+}
+
+test "no temperature is made up" (log: List<Temperature>, window: Window) {
+  cleaned = clean(log, window)
+  expect cleaned.size == log.size
+  for at, reading in cleaned {
+    expect log[max(at - window + 1, 0)..min(at + window, log.size)].has(reading)
+  }
+}
+
+test "clean_into overwrites its slice, and nothing else" (log: List<Temperature>, window: Window) {
+  var buffer = List.filled(log.size + 2, Temperature(-77))
+  clean_into(log, window, edit buffer[1..log.size + 1])
+  expect buffer[1..log.size + 1] == plain.clean(log, window)
+  expect buffer[0] == -77 and buffer[log.size + 1] == -77
+}
