@@ -1,14 +1,20 @@
 // The plain version of the filter, which defines the right answer. It's slow on purpose, and has to
 // share no code with the fast one, or a single slip could change both.
-import ./readings { Temperature, Window }
 
+pub module
+
+import ./readings { Temperature }
+
+pub type Window = readings.Window
+
+// Gives the same answer as `kilnfilter.clean`, for checking and timing that against.
 pub fn clean(log: [Temperature], window: Window) -> List<Temperature> {
   List.filled_by(log.size, at => middle_value(window_around(log, window, at)))
 }
 
 // The window is centered on `at`, unless it has to slide inward to stay inside the log. A log
 // that's too short for it gets the largest odd window that fits.
-pub fn window_around(log: [Temperature], window: Window, at: Size) -> [Temperature] {
+internal fn window_around(log: [Temperature], window: Window, at: Size) -> [Temperature] {
   require at < log.size
 
   size = min(window, if log.size % 2 == 1 { log.size } else { log.size - 1 })
@@ -16,7 +22,7 @@ pub fn window_around(log: [Temperature], window: Window, at: Size) -> [Temperatu
   log[start..start + size]
 }
 
-pub fn middle_value(readings: [Temperature]) -> Temperature {
+internal fn middle_value(readings: [Temperature]) -> Temperature {
   require readings.size % 2 == 1
 
   readings.sorted()[readings.size / 2]
