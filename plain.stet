@@ -25,5 +25,9 @@ internal fn window_around(log: [Temperature], window: Window, at: Size) -> [Temp
 internal fn middle_value(readings: [Temperature]) -> Temperature {
   require readings.size % 2 == 1
 
+  claim readings.has(result)
+  claim readings.count(reading => reading < result) <= readings.size / 2
+  claim readings.count(reading => reading > result) <= readings.size / 2
+
   readings.sorted()[readings.size / 2]
 }

@@ -1,0 +1,108 @@
+// What the filter promises a potter, proved of the plain version. This file is only here for its
+// proofs, and the package's users can't import it.
+import ./plain
+import ./readings { Temperature, Window }
+
+// A temperature that holds for more than half the window, comes out as it
+// went in. So a jump between two such temperatures is neither blurred nor moved.
+pub proof fn lasting_temperature_is_untouched(
+  log: [Temperature],
+  window: Window,
+  held: Temperature,
+  run: Span,
+  at: Size,
+) {
+  require run.has(at), run.end <= log.size, 2 * (run.end - run.start) > window
+  require every i in run.start..run.end { log[i] == held }
+
+  claim plain.clean(log, window)[at] == held
+
+  spec span = window_span(log, window, at)
+  spec inside = log[span.0..span.1]
+  prove plain.clean(log, window)[at] == plain.middle_value(inside)
+  count_in_three(inside, max(run.start, span.0) - span.0, min(run.end, span.1) - span.0, held)
+  majority_wins(inside, held)
+}
+
+// A stretch is steady apart from one spike that's shorter than half the window. Its readings all
+// come out steady, wherever the stretch goes on for half a window each way or the log ends first.
+pub proof fn short_spike_disappears(
+  log: [Temperature],
+  window: Window,
+  steady: Temperature,
+  stretch: Span,
+  spike: Span,
+  at: Size,
+) {
+  require stretch.has(at), stretch.end <= log.size, stretch.end - stretch.start >= window
+  require 2 * (spike.end - spike.start) < window
+  require every i in stretch.start..stretch.end { spike.has(i) or log[i] == steady }
+  require stretch.start == 0 or at - window / 2 >= stretch.start
+  require stretch.end == log.size or at + window / 2 < stretch.end
+
+  claim plain.clean(log, window)[at] == steady
+
+  spec span = window_span(log, window, at)
+  spec inside = log[span.0..span.1]
+  prove plain.clean(log, window)[at] == plain.middle_value(inside)
+  spec from = spike.start.clamp(span.0, span.1) - span.0
+  spec to = spike.end.clamp(span.0, span.1) - span.0
+  count_in_three(inside, from, to, steady)
+  majority_wins(inside, steady)
+}
+
+// Each cleaned reading is one that was logged less than a window away.
+pub proof fn no_temperature_is_made_up(log: [Temperature], window: Window, at: Size) {
+  require at < log.size
+
+  claim plain.clean(log, window).size == log.size
+  claim log[max(at - window + 1, 0)..min(at + window, log.size)].has(plain.clean(log, window)[at])
+}
+
+// A temperature that fills more than half of a window is its middle value.
+proof fn majority_wins(inside: [Temperature], common: Temperature) {
+  require inside.size <= 9, inside.size % 2 == 1
+  require 2 * inside.count(reading => reading == common) > inside.size
+
+  claim plain.middle_value(inside) == common
+
+  spec middle = plain.middle_value(inside)
+  counts_overlap(inside, reading => reading == common, reading => reading <= middle)
+  counts_overlap(inside, reading => reading == common, reading => reading >= middle)
+}
+
+// A window has at least as many readings of one temperature as its parts are known to have.
+proof fn count_in_three(inside: [Temperature], from: Int, to: Int, common: Temperature) {
+  require 0 <= from <= to <= inside.size
+
+  spec count = inside.count(reading => reading == common)
+  claim if every i in from..to { inside[i] == common } { count >= to - from }
+  claim if every i in 0..inside.size { from <= i < to or inside[i] == common } {
+    count >= inside.size - (to - from)
+  }
+
+  prove inside == inside[..from] + inside[from..to] + inside[to..]
+  count_join(inside[..from], inside[from..to], reading => reading == common)
+  count_join(inside[..from] + inside[from..to], inside[to..], reading => reading == common)
+  steady_part_counts(inside[..from], common)
+  steady_part_counts(inside[from..to], common)
+  steady_part_counts(inside[to..], common)
+}
+
+proof fn steady_part_counts(part: [Temperature], common: Temperature) {
+  claim if every i in 0..part.size { part[i] == common } {
+    part.count(reading => reading == common) == part.size
+  }
+}
+
+// Where the window for `at` starts and ends.
+spec fn window_span(log: [Temperature], window: Window, at: Int) -> (Int, Int) {
+  size = min(window, if log.size % 2 == 1 { log.size } else { log.size - 1 })
+  start = max(min(at - size / 2, log.size - size), 0)
+  (start, start + size)
+}
+
+// The positions from `start` up to `end`, not including it.
+pub data Span { start: Size, end: Size } where start <= end
+
+pub spec fn Span.has(self, at: Int) -> Bool { @start <= at < @end }
