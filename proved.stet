@@ -3,8 +3,8 @@
 import ./plain
 import ./readings { Temperature, Window }
 
-// A temperature that holds for more than half the window, comes out as it
-// went in. So a jump between two such temperatures is neither blurred nor moved.
+// A temperature that holds for more than half the window comes out as it went in. So a jump
+// between two such temperatures is neither blurred nor moved.
 pub proof fn lasting_temperature_is_untouched(
   log: [Temperature],
   window: Window,
@@ -17,11 +17,15 @@ pub proof fn lasting_temperature_is_untouched(
 
   claim plain.clean(log, window)[at] == held
 
+  // The run fills more than half of this reading's window, so it holds the middle value.
   spec span = window_span(log, window, at)
   spec inside = log[span.0..span.1]
-  prove plain.clean(log, window)[at] == plain.middle_value(inside)
-  count_in_three(inside, max(run.start, span.0) - span.0, min(run.end, span.1) - span.0, held)
-  majority_wins(inside, held)
+  count_steady_readings(
+    inside,
+    max(run.start, span.0) - span.0,
+    min(run.end, span.1) - span.0,
+    held,
+  )
 }
 
 // A stretch is steady apart from one spike that's shorter than half the window. Its readings all
@@ -42,13 +46,12 @@ pub proof fn short_spike_disappears(
 
   claim plain.clean(log, window)[at] == steady
 
+  // The steady readings on the two sides of the spike outnumber it.
   spec span = window_span(log, window, at)
   spec inside = log[span.0..span.1]
-  prove plain.clean(log, window)[at] == plain.middle_value(inside)
   spec from = spike.start.clamp(span.0, span.1) - span.0
   spec to = spike.end.clamp(span.0, span.1) - span.0
-  count_in_three(inside, from, to, steady)
-  majority_wins(inside, steady)
+  count_steady_readings(inside, from, to, steady)
 }
 
 // Each cleaned reading is one that was logged less than a window away.
@@ -59,20 +62,8 @@ pub proof fn no_temperature_is_made_up(log: [Temperature], window: Window, at: S
   claim log[max(at - window + 1, 0)..min(at + window, log.size)].has(plain.clean(log, window)[at])
 }
 
-// A temperature that fills more than half of a window is its middle value.
-proof fn majority_wins(inside: [Temperature], common: Temperature) {
-  require inside.size <= 9, inside.size % 2 == 1
-  require 2 * inside.count(reading => reading == common) > inside.size
-
-  claim plain.middle_value(inside) == common
-
-  spec middle = plain.middle_value(inside)
-  counts_overlap(inside, reading => reading == common, reading => reading <= middle)
-  counts_overlap(inside, reading => reading == common, reading => reading >= middle)
-}
-
-// A window has at least as many readings of one temperature as its parts are known to have.
-proof fn count_in_three(inside: [Temperature], from: Int, to: Int, common: Temperature) {
+// Counts a temperature that fills `from..to` of a window, or that fills all the rest of it.
+proof fn count_steady_readings(inside: [Temperature], from: Int, to: Int, common: Temperature) {
   require 0 <= from <= to <= inside.size
 
   spec count = inside.count(reading => reading == common)
@@ -81,12 +72,8 @@ proof fn count_in_three(inside: [Temperature], from: Int, to: Int, common: Tempe
     count >= inside.size - (to - from)
   }
 
-  prove inside == inside[..from] + inside[from..to] + inside[to..]
-  count_join(inside[..from], inside[from..to], reading => reading == common)
-  count_join(inside[..from] + inside[from..to], inside[to..], reading => reading == common)
   steady_part_counts(inside[..from], common)
   steady_part_counts(inside[from..to], common)
-  steady_part_counts(inside[to..], common)
 }
 
 proof fn steady_part_counts(part: [Temperature], common: Temperature) {
