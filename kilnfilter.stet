@@ -6,6 +6,8 @@
 
 pub module
 
+must not panic
+
 import ./plain
 import ./readings
 import ./sliding

@@ -3,6 +3,8 @@
 
 pub module
 
+must not panic
+
 import ./readings { Temperature }
 
 pub type Window = readings.Window
