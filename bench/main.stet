@@ -1,38 +1,14 @@
 // Cleans a made-up archive of 500 firings with each window, and prints how long that took. It exits
 // with 1 if any reading differs from the plain version's, or if the filter is too slow.
 import kilnfilter { Temperature, Window }
-import random
 import ../plain
+import ./made_up
 
-const firings = 500
 const windows: List<Window> = [3, 5, 7, 9]
 
 // The archive has to take no more than seconds. This is far above the usual time, so that a busy
 // machine doesn't fail.
 const time_limit = 2s
-
-// About eleven hours at a reading a second: a climb to 1220 degrees and a slower fall, with sensor
-// noise, an occasional open door, and spikes of up to four readings.
-fn made_up_firing(edit rng: random.Rng) -> List<Temperature> {
-  size = rng.between(36_000, 44_000)
-  peak = size * 2 / 3
-  var log = List.filled_by(size, at => {
-    curve = if at < peak { 200 + 12_000 * at / peak } else { 12_200 - (at - peak) / 4 }
-    Temperature(curve + rng.between(-5, 5))
-  })
-
-  for _ in 0..3 {
-    opened = rng.below(size - 60)
-    for edit reading in log[opened..opened + 60] { reading -= reading / 4 }
-  }
-
-  for _ in 0..size / 200 {
-    start = rng.below(size - 4)
-    log[start..start + rng.between(1, 4)].fill(Temperature(rng.between(-32_768, 32_767)))
-  }
-
-  log
-}
 
 // Returns whether the filter was both right and fast enough.
 fn measure(archive: [List<Temperature>], window: Window) -> Bool {
@@ -62,8 +38,7 @@ fn measure(archive: [List<Temperature>], window: Window) -> Bool {
 }
 
 fn main() -> u8 {
-  var rng = random.new(1222)
-  archive = List.filled_by(firings, _ => made_up_firing(edit rng))
-  Console.print("{firings} firings, {archive.sum(log => log.size).with_commas()} readings")
+  archive = made_up.archive()
+  Console.print("{archive.size} firings, {archive.sum(log => log.size).with_commas()} readings")
   if windows.all(window => measure(archive, window)) { 0 } else { 1 }
 }
