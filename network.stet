@@ -1,77 +1,89 @@
-// Fixed networks of minimums and maximums that find the median of 3, 5, 7 or 9 readings.
+// Fixed networks of minimums and maximums that find medians of 3, 5, 7 or 9 readings, with one
+// window in each lane of a row.
 //
-// Nothing here may branch on a reading or use any other operation on one. That's what lets a loop
-// run a network on many windows at once, and what makes the test on two temperatures exhaustive.
+// A window's median is any one of its readings, held between the middle two of the others. So the
+// networks find the middle two of an even number of readings, starting from sorted pairs.
+//
+// Nothing here may branch on a reading or use any other operation on one. That's what lets a
+// network run on many windows at once, and what makes the test on two temperatures exhaustive.
 import ./readings { Temperature }
+import ./rows { higher, lower }
 
-// Three readings in rising order.
-data Triple { low: Temperature, middle: Temperature, high: Temperature }
+// In each lane, two readings in rising order.
+pub data Pair<lanes> { low: [Temperature; lanes], high: [Temperature; lanes] }
 
-// The size is generic so that the choice of network is made when the program is built.
-pub inline fn median<size>(window: [Temperature]) -> Temperature {
-  require window.size == size, size is 3 | 5 | 7 | 9
+// In each lane, four readings in rising order.
+pub data Quad<lanes> { bottom: Pair<lanes>, top: Pair<lanes> }
 
-  if size == 3 {
-    median_of_3(window[0], window[1], window[2])
+// Returns the medians of the windows that start at `at`, `at + 1` and so on. The size is generic so
+// that the choice of network is made when the program is built.
+pub inline fn medians<size, lanes>(log: [Temperature], at: Size) -> [Temperature; lanes] {
+  require size is 3 | 5 | 7 | 9, at + lanes + size - 1 <= log.size
+
+  a = pair_at<lanes>(log, at + 1)
+  middle = if size == 3 {
+    a
   } else if size == 5 {
-    median_of_5(window)
+    middle_of_4(a, pair_at<lanes>(log, at + 3))
   } else if size == 7 {
-    median_of_7(window)
+    middle_of_6(a, pair_at<lanes>(log, at + 3), pair_at<lanes>(log, at + 5))
   } else {
-    median_of_9(window)
+    middle_of_8(
+      merge(a, pair_at<lanes>(log, at + 3)),
+      merge(pair_at<lanes>(log, at + 5), pair_at<lanes>(log, at + 7)),
+    )
+  }
+
+  hold_between(middle, rows.load<lanes>(log, at))
+}
+
+inline fn pair_at<lanes>(log: [Temperature], at: Size) -> Pair<lanes> {
+  require at + lanes + 1 <= log.size
+
+  sort(rows.load<lanes>(log, at), rows.load<lanes>(log, at + 1))
+}
+
+// Takes 2 operations.
+pub inline fn sort<lanes>(a: [Temperature; lanes], b: [Temperature; lanes]) -> Pair<lanes> {
+  Pair { low: lower(a, b), high: higher(a, b) }
+}
+
+// Takes 2 operations.
+pub inline fn hold_between<lanes>(
+  pair: Pair<lanes>,
+  row: [Temperature; lanes],
+) -> [Temperature; lanes] {
+  higher(pair.low, lower(pair.high, row))
+}
+
+// Takes 6 operations.
+pub inline fn merge<lanes>(a: Pair<lanes>, b: Pair<lanes>) -> Quad<lanes> {
+  lows = sort(a.low, b.low)
+  highs = sort(a.high, b.high)
+  middle = sort(lows.high, highs.low)
+  Quad {
+    bottom: Pair { low: lows.low, high: middle.low },
+    top: Pair { low: middle.high, high: highs.high },
   }
 }
 
-// Takes 4 operations.
-inline fn median_of_3(a: Temperature, b: Temperature, c: Temperature) -> Temperature {
-  max(min(a, b), min(max(a, b), c))
+// Takes 4 operations. It drops the lowest and the highest reading.
+pub inline fn middle_of_4<lanes>(a: Pair<lanes>, b: Pair<lanes>) -> Pair<lanes> {
+  sort(higher(a.low, b.low), lower(a.high, b.high))
 }
 
-// Takes 10 operations. The lowest and highest of any four readings can't be the median of five, so
-// it's the median of the three that remain.
-inline fn median_of_5(window: [Temperature]) -> Temperature {
-  require window.size == 5
-
-  higher_low = max(min(window[0], window[1]), min(window[2], window[3]))
-  lower_high = min(max(window[0], window[1]), max(window[2], window[3]))
-  median_of_3(higher_low, lower_high, window[4])
+// Takes 14 operations. It drops the lowest and the highest reading, which leaves four.
+pub inline fn middle_of_6<lanes>(a: Pair<lanes>, b: Pair<lanes>, c: Pair<lanes>) -> Pair<lanes> {
+  quad = merge(a, b)
+  inner = Pair { low: quad.bottom.high, high: quad.top.low }
+  outer = Pair { low: quad.bottom.low, high: quad.top.high }
+  middle_of_4(inner, middle_of_4(outer, c))
 }
 
-// Takes 24 operations. Pairing one sorted triple with another in reverse splits six readings into
-// their lower and upper halves. The median is the seventh reading, held between those halves.
-inline fn median_of_7(window: [Temperature]) -> Temperature {
-  require window.size == 7
-
-  a = sort_3(window[0], window[1], window[2])
-  b = sort_3(window[3], window[4], window[5])
-  third = max_of_3(min(a.low, b.high), min(a.middle, b.middle), min(a.high, b.low))
-  fourth = min_of_3(max(a.low, b.high), max(a.middle, b.middle), max(a.high, b.low))
-  max(third, min(fourth, window[6]))
-}
-
-// Takes 30 operations. In a 3 by 3 grid whose rows and then columns are sorted, the median is that
-// of the diagonal from the highest low to the lowest high, so only that diagonal is worked out.
-inline fn median_of_9(window: [Temperature]) -> Temperature {
-  require window.size == 9
-
-  a = sort_3(window[0], window[1], window[2])
-  b = sort_3(window[3], window[4], window[5])
-  c = sort_3(window[6], window[7], window[8])
-  median_of_3(
-    max_of_3(a.low, b.low, c.low),
-    median_of_3(a.middle, b.middle, c.middle),
-    min_of_3(a.high, b.high, c.high),
+// Takes 8 operations. It's the part of Batcher's odd-even merge that the middle two depend on.
+pub inline fn middle_of_8<lanes>(a: Quad<lanes>, b: Quad<lanes>) -> Pair<lanes> {
+  sort(
+    higher(higher(a.bottom.low, b.bottom.low), lower(a.top.low, b.top.low)),
+    lower(higher(a.bottom.high, b.bottom.high), lower(a.top.high, b.top.high)),
   )
-}
-
-inline fn sort_3(a: Temperature, b: Temperature, c: Temperature) -> Triple {
-  Triple { low: min_of_3(a, b, c), middle: median_of_3(a, b, c), high: max_of_3(a, b, c) }
-}
-
-inline fn min_of_3(a: Temperature, b: Temperature, c: Temperature) -> Temperature {
-  min(min(a, b), c)
-}
-
-inline fn max_of_3(a: Temperature, b: Temperature, c: Temperature) -> Temperature {
-  max(max(a, b), c)
 }

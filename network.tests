@@ -1,5 +1,7 @@
 import ./plain
 
+fn median<size>(window: [Temperature]) -> Temperature { medians<size, 1>(window, 0)[0] }
+
 fn check_every_pattern<size>() {
   for pattern in 0..(1 << size) {
     window = List.filled_by(size, at => Temperature((pattern >> at) & 1))

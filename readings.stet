@@ -1,7 +1,7 @@
 // The types that the filter and its plain version share.
 
 // Tenths of a degree, from -3276.8 to 3276.7, which covers a kiln in Celsius or in Fahrenheit.
-// Sixteen of these fit in a vector of 32 bytes.
+// Thirty-two of these fit in a vector of 64 bytes.
 pub type Temperature = i16
 
 // How many readings each median is taken from.

@@ -1,36 +1,39 @@
 // Runs a median network along a log, with one window in each lane of a vector.
 import ./network
 import ./readings { Temperature }
+import ./rows
 
-// A row of this many readings is one AVX2 vector, or two on arm64. Rows of 32 with AVX-512 were
-// timed too, and gained little.
-const lanes = 16
+// A row of this many readings is one AVX-512 vector, two with AVX2, or four on arm64.
+const wide = 32
+
+// A row for a log that's too short to fill a wide one.
+const narrow = 8
+
+// How many readings ahead the log is fetched into the cache.
+const fetch_ahead = 1024
 
 // Sets `out[at]` to the median of the window that starts at `log[at]`, for every whole window.
-pub simd fn medians<size>(log: [Temperature], edit out: [Temperature]) {
+pub fn medians<size>(log: [Temperature], edit out: [Temperature]) {
   require size is 3 | 5 | 7 | 9, out.size == log.size - size + 1
 
-  if out.size < lanes {
-    for at in 0..out.size { out[at] = network.median<size>(log[at..at + size]) }
-    return
+  if out.size >= wide {
+    by_rows<size, wide>(log, edit out)
+  } else if out.size >= narrow {
+    by_rows<size, narrow>(log, edit out)
+  } else {
+    for at in 0..out.size { out[at] = network.medians<size, 1>(log, at)[0] }
   }
+}
+
+simd fn by_rows<size, lanes>(log: [Temperature], edit out: [Temperature]) {
+  require size is 3 | 5 | 7 | 9, out.size == log.size - size + 1, 0 < lanes <= out.size
 
   // The last row overlaps the one before it, so that no windows are left to do one at a time.
   last_row = out.size - lanes
-  for at in 0..last_row by lanes { median_row<size>(log, at, edit out) }
-  median_row<size>(log, last_row, edit out)
-}
-
-// Each input of the network is one load from the log, a reading further on than the last. Keep the
-// row: given one long loop, the compiler shuffles in place of loading, and a window of 9 takes half
-// as long again.
-inline fn median_row<size>(log: [Temperature], at: Size, edit out: [Temperature]) {
-  require size is 3 | 5 | 7 | 9, out.size == log.size - size + 1, at + lanes <= out.size
-
-  var row = [Temperature(0); lanes]
-  for lane in 0..lanes {
-    row[lane] = network.median<size>(log[at + lane..at + lane + size])
+  for at in 0..last_row by lanes {
+    log.prefetch(at + fetch_ahead)
+    rows.store(edit out, at, network.medians<size, lanes>(log, at))
   }
 
-  for lane in 0..lanes { out[at + lane] = row[lane] }
+  rows.store(edit out, last_row, network.medians<size, lanes>(log, last_row))
 }
