@@ -33,3 +33,44 @@ pub inline fn higher<lanes>(
   for lane in 0..lanes { row[lane] = max(a[lane], b[lane]) }
   row
 }
+
+// Takes the even lanes of one row and the odd lanes of the other.
+pub inline fn blend<lanes>(
+  even: [Temperature; lanes],
+  odd: [Temperature; lanes],
+) -> [Temperature; lanes] {
+  var row = [Temperature(0); lanes]
+  for lane in 0..lanes {
+    row[lane] = if lane % 2 == 0 { even[lane] } else { odd[lane] }
+  }
+
+  row
+}
+
+// Has each even lane trade places with the odd one after it.
+pub inline fn swap_neighbors<lanes>(row: [Temperature; lanes]) -> [Temperature; lanes] {
+  require lanes % 2 == 0
+
+  var swapped = [Temperature(0); lanes]
+  for lane in 0..lanes {
+    swapped[lane] = row[if lane % 2 == 0 { lane + 1 } else { lane - 1 }]
+  }
+
+  swapped
+}
+
+// Returns the row that starts `count` lanes before `row`, given the whole row that precedes it.
+pub inline fn step_back<lanes>(
+  previous: [Temperature; lanes],
+  row: [Temperature; lanes],
+  count: Size,
+) -> [Temperature; lanes] {
+  require count <= lanes
+
+  var earlier = [Temperature(0); lanes]
+  for lane in 0..lanes {
+    earlier[lane] = if lane < count { previous[lanes - count + lane] } else { row[lane - count] }
+  }
+
+  earlier
+}

@@ -2,36 +2,41 @@
 import ./network
 import ./readings { Temperature }
 import ./rows
+import ./twins
 
-// A row of this many readings is one AVX-512 vector, two with AVX2, or four on arm64.
-const wide = 32
-
-// A row for a log that's too short to fill a wide one.
-const narrow = 8
-
-// How many readings ahead the log is fetched into the cache.
-const fetch_ahead = 1024
+// A log that's too short for twins is done in rows of 16 bytes, which every processor has.
+const lanes = 8
 
 // Sets `out[at]` to the median of the window that starts at `log[at]`, for every whole window.
 pub fn medians<size>(log: [Temperature], edit out: [Temperature]) {
   require size is 3 | 5 | 7 | 9, out.size == log.size - size + 1
 
-  if out.size >= wide {
-    by_rows<size, wide>(log, edit out)
-  } else if out.size >= narrow {
-    by_rows<size, narrow>(log, edit out)
-  } else {
-    for at in 0..out.size { out[at] = network.medians<size, 1>(log, at)[0] }
-  }
+  if out.size >= twins.step { by_twins<size>(log, edit out) } else { by_rows<size>(log, edit out) }
 }
 
-simd fn by_rows<size, lanes>(log: [Temperature], edit out: [Temperature]) {
-  require size is 3 | 5 | 7 | 9, out.size == log.size - size + 1, 0 < lanes <= out.size
+// Keep narrow rows out of this function, or it loses its version for AVX-512.
+simd fn by_twins<size>(log: [Temperature], edit out: [Temperature]) {
+  require size is 3 | 5 | 7 | 9, out.size == log.size - size + 1, out.size >= twins.step
 
-  // The last row overlaps the one before it, so that no windows are left to do one at a time.
+  // The last step overlaps the ones before it, so that no windows are left to do one at a time.
+  last_step = out.size - twins.step
+  if last_step > 0 {
+    twins.medians<size>(log, edit out[..last_step.round_up(twins.step)])
+  }
+
+  twins.medians<size>(log[last_step..], edit out[last_step..])
+}
+
+simd fn by_rows<size>(log: [Temperature], edit out: [Temperature]) {
+  require size is 3 | 5 | 7 | 9, out.size == log.size - size + 1
+
+  if out.size < lanes {
+    for at in 0..out.size { out[at] = network.medians<size, 1>(log, at)[0] }
+    return
+  }
+
   last_row = out.size - lanes
   for at in 0..last_row by lanes {
-    log.prefetch(at + fetch_ahead)
     rows.store(edit out, at, network.medians<size, lanes>(log, at))
   }
 

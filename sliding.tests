@@ -1,9 +1,9 @@
 import random
 import ./plain
 
-// The sizes go from a single window to just past three wide rows.
+// The sizes go from a single window to just past three steps of twins.
 fn check_row_boundaries<size>(edit rng: random.Rng) {
-  for count in 1..=3 * wide + 1 {
+  for count in 1..=3 * twins.step + 1 {
     log = List.filled_by(count + size - 1, _ => Temperature(rng.between(-32_768, 32_767)))
     var out = List.filled(count, Temperature(0))
     medians<size>(log, edit out)

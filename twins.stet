@@ -1,0 +1,105 @@
+// Finds the medians of a long stretch of windows, with a third to a half of the work of running a
+// whole network on each.
+//
+// Twins are two windows that start a reading apart. They differ only in the first reading of one
+// and the last of the other, so the middle two of all the rest are found once, for both. That uses
+// every other lane of a row, so the stretch is cut in two: its front half runs in the even lanes,
+// and its back half in the odd ones. The sorted pairs and quads that make up the middle two are
+// also found only once, and later twins get them by shifting the row.
+import ./network { Pair, Quad }
+import ./readings { Temperature }
+import ./rows
+
+// A row of this many readings is one AVX-512 vector, two with AVX2, or four on arm64.
+const lanes = 32
+
+// Each step finds this many medians: a row in each half.
+pub const step = 2 * lanes
+
+// How many readings ahead each half is fetched into the cache.
+const fetch_ahead = 512
+
+type Row = [Temperature; lanes]
+
+// For each twins in a row, the last two and the last four readings that they share.
+data Sorted { pair: Pair<lanes>, quad: Quad<lanes> }
+
+// Sets `out[at]` to the median of the window that starts at `log[at]`.
+pub inline fn medians<size>(log: [Temperature], edit out: [Temperature]) {
+  require size is 3 | 5 | 7 | 9, out.size >= step, out.size % step == 0
+  require log.size >= out.size + size - 1
+
+  half = out.size / 2
+  var previous = before_start<size>(log, half)
+  for at in 0..half by lanes {
+    log.prefetch(at + fetch_ahead)
+    log.prefetch(half + at + fetch_ahead)
+
+    pair = pair_at(log, at + size - 2, half)
+    current = Sorted { pair, quad: network.merge(step_back(previous.pair, pair, 2), pair) }
+    middle = middle_of_shared<size>(previous, current)
+    previous = current
+
+    // The front half takes its earlier twin first, and the back half its later one. That leaves
+    // each of those medians in the lane where it belongs, so only the others have to move.
+    in_place = network.hold_between(middle, weave(log, at, half + at + size))
+    others = network.hold_between(middle, weave(log, at + size, half + at))
+    moved = rows.swap_neighbors(others)
+    rows.store(edit out, at, rows.blend(in_place, moved))
+    rows.store(edit out, half + at, rows.blend(moved, in_place))
+  }
+}
+
+// Stands in for the row before the first. Only its last `size - 3` lanes matter, which hold the
+// pairs that the first twins share, apart from their last.
+inline fn before_start<size>(log: [Temperature], half: Size) -> Sorted {
+  require size is 3 | 5 | 7 | 9, log.size >= half + lanes + 1
+
+  first = pair_at(log, 1, half)
+  pair = step_back(first, first, lanes - (size - 3))
+  Sorted { pair, quad: network.merge(step_back(pair, pair, 2), pair) }
+}
+
+inline fn middle_of_shared<size>(previous: Sorted, current: Sorted) -> Pair<lanes> {
+  if size == 3 {
+    current.pair
+  } else if size == 5 {
+    network.middle_of_4(step_back(previous.pair, current.pair, 2), current.pair)
+  } else if size == 7 {
+    network.middle_of_6(
+      step_back(previous.pair, current.pair, 4),
+      step_back(previous.pair, current.pair, 2),
+      current.pair,
+    )
+  } else {
+    earlier = Quad {
+      bottom: step_back(previous.quad.bottom, current.quad.bottom, 4),
+      top: step_back(previous.quad.top, current.quad.top, 4),
+    }
+
+    network.middle_of_8(earlier, current.quad)
+  }
+}
+
+// Sorts the pairs of readings that start at `at`, `at + 2` and so on, in each half.
+inline fn pair_at(log: [Temperature], at: Size, half: Size) -> Pair<lanes> {
+  require at >= 1, half + at + lanes <= log.size
+
+  network.sort(weave(log, at, half + at), weave(log, at + 1, half + at + 1))
+}
+
+// Puts every other reading from `front` on in the even lanes, and from `back` on in the odd ones.
+inline fn weave(log: [Temperature], front: Size, back: Size) -> Row {
+  require front + lanes <= log.size, back >= 1, back - 1 + lanes <= log.size
+
+  rows.blend(rows.load<lanes>(log, front), rows.load<lanes>(log, back - 1))
+}
+
+inline fn step_back(previous: Pair<lanes>, pair: Pair<lanes>, count: Size) -> Pair<lanes> {
+  require count <= lanes
+
+  Pair {
+    low: rows.step_back(previous.low, pair.low, count),
+    high: rows.step_back(previous.high, pair.high, count),
+  }
+}
