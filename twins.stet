@@ -16,8 +16,9 @@ const lanes = 32
 // Each step finds this many medians: a row in each half.
 pub const step = 2 * lanes
 
-// How many readings ahead each half is fetched into the cache.
-const fetch_ahead = 512
+// How many readings ahead each half is fetched into the cache, in the log and in its result.
+const read_ahead = 1024
+const write_ahead = 256
 
 type Row = [Temperature; lanes]
 
@@ -32,8 +33,10 @@ pub inline fn medians<size>(log: [Temperature], edit out: [Temperature]) {
   half = out.size / 2
   var previous = before_start<size>(log, half)
   for at in 0..half by lanes {
-    log.prefetch(at + fetch_ahead)
-    log.prefetch(half + at + fetch_ahead)
+    log.prefetch(at + read_ahead)
+    log.prefetch(half + at + read_ahead)
+    out.prefetch(at + write_ahead)
+    out.prefetch(half + at + write_ahead)
 
     pair = pair_at(log, at + size - 2, half)
     current = Sorted { pair, quad: network.merge(step_back(previous.pair, pair, 2), pair) }
