@@ -45,7 +45,7 @@ inline fn pair_at<lanes>(log: [Temperature], at: Size) -> Pair<lanes> {
 
 // Takes 2 operations.
 pub inline fn sort<lanes>(a: [Temperature; lanes], b: [Temperature; lanes]) -> Pair<lanes> {
-  Pair { low: lower(a, b), high: higher(a, b) }
+  Pair { low: lower(a, b), high: rows.higher_beside_lower(a, b) }
 }
 
 // Takes 2 operations.

@@ -34,6 +34,26 @@ pub inline fn higher<lanes>(
   row
 }
 
+// The same as `higher`, but faster where `lower` of the same two rows is needed as well.
+pub inline fn higher_beside_lower<lanes>(
+  a: [Temperature; lanes],
+  b: [Temperature; lanes],
+) -> [Temperature; lanes] {
+  var row = [Temperature(0); lanes]
+  for lane in 0..lanes { row[lane] = max_beside_min(a[lane], b[lane]) }
+  row
+}
+
+// Intel's processors have only one unit for the minimums and maximums of 64 bytes. The maximum is
+// whichever reading isn't the minimum, and AVX-512 finds that in one instruction on another unit.
+inline fn max_beside_min(a: Temperature, b: Temperature) -> Temperature {
+  claim result == max(a, b)
+  claim never panics
+  claim terminates
+
+  if has_avx512() { a ^ b ^ min(a, b) } else { max(a, b) }
+}
+
 // Takes the even lanes of one row and the odd lanes of the other.
 pub inline fn blend<lanes>(
   even: [Temperature; lanes],
