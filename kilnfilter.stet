@@ -11,6 +11,7 @@ must not panic
 import ./plain
 import ./readings
 import ./sliding
+import ./twins
 
 // An i16 in tenths of a degree, Celsius or Fahrenheit, so 1222.5 degrees is 12225.
 pub type Temperature = readings.Temperature
@@ -19,12 +20,24 @@ pub type Temperature = readings.Temperature
 // readings. For a number from outside, `Window.of(n)` returns none if it isn't one of them.
 pub type Window = readings.Window
 
+// A shorter log's result is made of zeros and then overwritten, which costs little in the cache.
+const long_log = 2048
+
 // Returns the log with each reading replaced by the median of the window around it.
 //
 // Near an end, the window slides inward to stay inside the log, so spikes disappear there too. A
 // log that's shorter than the window gets the largest odd window that fits.
 pub fn clean(log: [Temperature], window: Window) -> List<Temperature> {
   tested claim same as plain.clean
+
+  if log.size >= long_log {
+    return match window {
+      9 => clean_long<9>(log)
+      7 => clean_long<7>(log)
+      5 => clean_long<5>(log)
+      else => clean_long<3>(log)
+    }
+  }
 
   var cleaned = List.filled(log.size, Temperature(0))
   clean_into(log, window, edit cleaned)
@@ -48,13 +61,41 @@ pub fn clean_into(log: [Temperature], window: Window, edit cleaned: [Temperature
 fn clean_with<size>(log: [Temperature], edit cleaned: [Temperature]) {
   require size is 3 | 5 | 7 | 9, size <= log.size, cleaned.size == log.size
 
-  start = size / 2
-  end = log.size - size / 2
-  sliding.medians<size>(log, edit cleaned[start..end])
+  reach = size / 2
+  sliding.medians<size>(log, edit cleaned[reach..log.size - reach])
+  fill_ends(edit cleaned, reach)
+}
 
-  // The readings near each end all share the nearest whole window.
-  first = cleaned[start]
+// Gives `clean_with`'s answer, but writes nearly all of the new list only once.
+fn clean_long<size>(log: [Temperature]) -> List<Temperature> {
+  require size is 3 | 5 | 7 | 9, log.size >= long_log
+
+  reach = size / 2
+  var cleaned = List<Temperature>()
+  cleaned.reserve_exact(log.size)
+
+  // The head is as long as a step, so that the rows after it don't straddle cache lines.
+  head = twins.step
+  cleaned.grow_to(head, 0)
+  sliding.medians<size>(log[..head + reach], edit cleaned[reach..])
+
+  body = (log.size - head - size) / sliding.block * sliding.block
+  sliding.append_medians<size>(log[head - reach..], body, edit cleaned)
+
+  tail = head + body
+  cleaned.grow_to(log.size, 0)
+  sliding.medians<size>(log[tail - reach..], edit cleaned[tail..log.size - reach])
+  fill_ends(edit cleaned, reach)
+  cleaned
+}
+
+// The readings near each end all share the nearest whole window.
+inline fn fill_ends(edit cleaned: [Temperature], reach: Size) {
+  require 2 * reach < cleaned.size
+
+  end = cleaned.size - reach
+  first = cleaned[reach]
   last = cleaned[end - 1]
-  cleaned[..start].fill(first)
+  cleaned[..reach].fill(first)
   cleaned[end..].fill(last)
 }

@@ -30,6 +30,14 @@ test "it agrees with sorting at every length up to 100" (seed: u32) {
   }
 }
 
+// The sizes run from just short of a long log to past the end of its next block.
+test "it agrees with sorting on a long log" (seed: u32, window: Window) {
+  var rng = random.new(seed)
+  size = long_log - 1 + rng.below(2 * sliding.block)
+  log = List.filled_by(size, _ => Temperature(rng.between(coldest, hottest)))
+  expect clean(log, window) == plain.clean(log, window)
+}
+
 test "a spike shorter than half the window disappears, wherever it is" {
   window = each(windows)
   wild = each(coldest, hottest)

@@ -7,6 +7,13 @@ import ./twins
 // A log that's too short for twins is done in rows of 16 bytes, which every processor has.
 const lanes = 8
 
+// How many readings ahead the log and its result are fetched into the cache.
+const read_ahead = 1024
+const write_ahead = 256
+
+// A list grows by this many medians at a time. With more, writing overlaps less with computing.
+pub const block = 512
+
 // Sets `out[at]` to the median of the window that starts at `log[at]`, for every whole window.
 pub fn medians<size>(log: [Temperature], edit out: [Temperature]) {
   require size is 3 | 5 | 7 | 9, out.size == log.size - size + 1
@@ -21,10 +28,25 @@ simd fn by_twins<size>(log: [Temperature], edit out: [Temperature]) {
   // The last step overlaps the ones before it, so that no windows are left to do one at a time.
   last_step = out.size - twins.step
   if last_step > 0 {
-    twins.medians<size>(log, edit out[..last_step.round_up(twins.step)])
+    whole_steps<size>(log, edit out[..last_step.round_up(twins.step)])
   }
 
-  twins.medians<size>(log[last_step..], edit out[last_step..])
+  whole_steps<size>(log[last_step..], edit out[last_step..])
+}
+
+inline fn whole_steps<size>(log: [Temperature], edit out: [Temperature]) {
+  require size is 3 | 5 | 7 | 9, out.size >= twins.step, out.size % twins.step == 0
+  require log.size >= out.size + size - 1
+
+  half = out.size / 2
+  twins.sweep<size>(log, half, (at, front, back) => {
+    log.prefetch(at + read_ahead)
+    log.prefetch(half + at + read_ahead)
+    out.prefetch(at + write_ahead)
+    out.prefetch(half + at + write_ahead)
+    rows.store(edit out, at, front)
+    rows.store(edit out, half + at, back)
+  })
 }
 
 simd fn by_rows<size>(log: [Temperature], edit out: [Temperature]) {
@@ -41,4 +63,28 @@ simd fn by_rows<size>(log: [Temperature], edit out: [Temperature]) {
   }
 
   rows.store(edit out, last_row, network.medians<size, lanes>(log, last_row))
+}
+
+// Like `medians`, but adds the first `count` medians to the end of a list, which saves filling its
+// memory with zeros first.
+pub simd fn append_medians<size>(log: [Temperature], count: Size, edit out: List<Temperature>) {
+  require size is 3 | 5 | 7 | 9, count % block == 0, log.size >= count + size - 1
+
+  claim out.size == old out.size + count
+
+  // A list only grows in order, so each block's back half waits here for its front half.
+  half = block / 2
+  var waiting = [Temperature(0); block / 2]
+  for start in 0..count by block {
+    twins.sweep<size>(log[start..], half, (at, front, back) => {
+      log.prefetch(start + at + 2 * read_ahead)
+      log.prefetch(start + half + at + 2 * read_ahead)
+      out.prefetch(out.size + block)
+      out.prefetch(out.size + half + block)
+      out.extend(front)
+      rows.store(edit waiting, at, back)
+    })
+
+    for at in 0..half by twins.lanes { out.extend(rows.load<twins.lanes>(waiting, at)) }
+  }
 }

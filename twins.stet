@@ -11,33 +11,23 @@ import ./readings { Temperature }
 import ./rows
 
 // A row of this many readings is one AVX-512 vector, two with AVX2, or four on arm64.
-const lanes = 32
+pub const lanes = 32
 
 // Each step finds this many medians: a row in each half.
 pub const step = 2 * lanes
 
-// How many readings ahead each half is fetched into the cache, in the log and in its result.
-const read_ahead = 1024
-const write_ahead = 256
-
-type Row = [Temperature; lanes]
+pub type Row = [Temperature; lanes]
 
 // For each twins in a row, the last two and the last four readings that they share.
 data Sorted { pair: Pair<lanes>, quad: Quad<lanes> }
 
-// Sets `out[at]` to the median of the window that starts at `log[at]`.
-pub inline fn medians<size>(log: [Temperature], edit out: [Temperature]) {
-  require size is 3 | 5 | 7 | 9, out.size >= step, out.size % step == 0
-  require log.size >= out.size + size - 1
+// Finds the medians of the first `2 * half` windows. It calls `emit(at, front, back)` with the rows
+// of medians whose windows start at `at` and at `half + at`, in rising order of `at`.
+pub inline fn sweep<size>(log: [Temperature], half: Size, emit: fn(Size, Row, Row)) {
+  require size is 3 | 5 | 7 | 9, half >= lanes, half % lanes == 0, log.size >= 2 * half + size - 1
 
-  half = out.size / 2
   var previous = before_start<size>(log, half)
   for at in 0..half by lanes {
-    log.prefetch(at + read_ahead)
-    log.prefetch(half + at + read_ahead)
-    out.prefetch(at + write_ahead)
-    out.prefetch(half + at + write_ahead)
-
     pair = pair_at(log, at + size - 2, half)
     current = Sorted { pair, quad: network.merge(step_back(previous.pair, pair, 2), pair) }
     middle = middle_of_shared<size>(previous, current)
@@ -48,8 +38,7 @@ pub inline fn medians<size>(log: [Temperature], edit out: [Temperature]) {
     in_place = network.hold_between(middle, weave(log, at, half + at + size))
     others = network.hold_between(middle, weave(log, at + size, half + at))
     moved = rows.swap_neighbors(others)
-    rows.store(edit out, at, rows.blend(in_place, moved))
-    rows.store(edit out, half + at, rows.blend(moved, in_place))
+    emit(at, rows.blend(in_place, moved), rows.blend(moved, in_place))
   }
 }
 

@@ -1,6 +1,7 @@
 // Cleans a made-up archive of 500 firings with each window, and prints how long that took. It exits
 // with 1 if any reading differs from the plain version's, or if the filter is too slow.
 import kilnfilter { Temperature, Window }
+import random
 import ../plain
 import ./made_up
 
@@ -37,8 +38,30 @@ fn measure(archive: [List<Temperature>], window: Window) -> Bool {
   agrees and is_fast
 }
 
+// The filter's code depends on a log's length, so this tries each one, well into the long logs.
+fn agrees_at_every_length(window: Window) -> Bool {
+  var rng = random.new(1222)
+  wild = List.filled_by(3200, _ => Temperature(rng.between(-32_768, 32_767)))
+  for size in 0..=wild.size {
+    log = wild[wild.size - size..]
+    expected = plain.clean(log, window)
+    var buffer = List.filled(size, Temperature(-77))
+    kilnfilter.clean_into(log, window, edit buffer)
+    if buffer != expected or kilnfilter.clean(log, window) != expected {
+      Log.line("window {window} disagrees with sorting on {size} readings")
+      return false
+    }
+  }
+
+  true
+}
+
 fn main() -> u8 {
   archive = made_up.archive()
   Console.print("{archive.size} firings, {archive.sum(log => log.size).with_commas()} readings")
-  if windows.all(window => measure(archive, window)) { 0 } else { 1 }
+  if windows.all(window => measure(archive, window) and agrees_at_every_length(window)) {
+    0
+  } else {
+    1
+  }
 }
