@@ -26,7 +26,7 @@ pub inline fn medians<size, lanes>(log: [Temperature], at: Size) -> [Temperature
   } else if size == 5 {
     middle_of_4(a, pair_at<lanes>(log, at + 3))
   } else if size == 7 {
-    middle_of_6(a, pair_at<lanes>(log, at + 3), pair_at<lanes>(log, at + 5))
+    middle_of_6(a, merge(pair_at<lanes>(log, at + 3), pair_at<lanes>(log, at + 5)))
   } else {
     middle_of_8(
       merge(a, pair_at<lanes>(log, at + 3)),
@@ -72,12 +72,14 @@ pub inline fn middle_of_4<lanes>(a: Pair<lanes>, b: Pair<lanes>) -> Pair<lanes> 
   sort(higher(a.low, b.low), lower(a.high, b.high))
 }
 
-// Takes 14 operations. It drops the lowest and the highest reading, which leaves four.
-pub inline fn middle_of_6<lanes>(a: Pair<lanes>, b: Pair<lanes>, c: Pair<lanes>) -> Pair<lanes> {
-  quad = merge(a, b)
-  inner = Pair { low: quad.bottom.high, high: quad.top.low }
-  outer = Pair { low: quad.bottom.low, high: quad.top.high }
-  middle_of_4(inner, middle_of_4(outer, c))
+// Takes 6 operations. It came from a search of short networks, and the tests try all of its cases.
+pub inline fn middle_of_6<lanes>(pair: Pair<lanes>, quad: Quad<lanes>) -> Pair<lanes> {
+  near = sort(
+    higher(pair.low, quad.bottom.high),
+    lower(higher(pair.high, quad.bottom.low), quad.top.low),
+  )
+
+  Pair { low: near.low, high: lower(near.high, quad.top.high) }
 }
 
 // Takes 8 operations. It's the part of Batcher's odd-even merge that the middle two depend on.

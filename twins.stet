@@ -58,11 +58,7 @@ inline fn middle_of_shared<size>(previous: Sorted, current: Sorted) -> Pair<lane
   } else if size == 5 {
     network.middle_of_4(step_back(previous.pair, current.pair, 2), current.pair)
   } else if size == 7 {
-    network.middle_of_6(
-      step_back(previous.pair, current.pair, 4),
-      step_back(previous.pair, current.pair, 2),
-      current.pair,
-    )
+    network.middle_of_6(step_back(previous.pair, current.pair, 4), current.quad)
   } else {
     earlier = Quad {
       bottom: step_back(previous.quad.bottom, current.quad.bottom, 4),
