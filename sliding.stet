@@ -4,10 +4,7 @@ import ./readings { Temperature }
 import ./rows
 import ./twins
 
-// A log that's too short for twins is done in rows of 16 bytes, which every processor has.
-const lanes = 8
-
-// How many readings ahead the log and its result are fetched into the cache.
+// How many readings ahead each half of a log, and of its result, is fetched into the cache.
 const read_ahead = 1024
 const write_ahead = 256
 
@@ -18,10 +15,14 @@ pub const block = 512
 pub fn medians<size>(log: [Temperature], edit out: [Temperature]) {
   require size is 3 | 5 | 7 | 9, out.size == log.size - size + 1
 
-  if out.size >= twins.step { by_twins<size>(log, edit out) } else { by_rows<size>(log, edit out) }
+  if out.size >= twins.step {
+    by_twins<size>(log, edit out)
+  } else {
+    by_narrow_rows<size>(log, edit out)
+  }
 }
 
-// Keep narrow rows out of this function, or it loses its version for AVX-512.
+// Keep narrow rows out of this function, or it may lose its version for AVX-512.
 simd fn by_twins<size>(log: [Temperature], edit out: [Temperature]) {
   require size is 3 | 5 | 7 | 9, out.size == log.size - size + 1, out.size >= twins.step
 
@@ -49,13 +50,21 @@ inline fn whole_steps<size>(log: [Temperature], edit out: [Temperature]) {
   })
 }
 
-simd fn by_rows<size>(log: [Temperature], edit out: [Temperature]) {
+// A log that's too short for twins gets the widest row that it can fill.
+simd fn by_narrow_rows<size>(log: [Temperature], edit out: [Temperature]) {
   require size is 3 | 5 | 7 | 9, out.size == log.size - size + 1
 
-  if out.size < lanes {
+  if out.size >= 16 {
+    by_rows<size, 16>(log, edit out)
+  } else if out.size >= 8 {
+    by_rows<size, 8>(log, edit out)
+  } else {
     for at in 0..out.size { out[at] = network.medians<size, 1>(log, at)[0] }
-    return
   }
+}
+
+inline fn by_rows<size, lanes>(log: [Temperature], edit out: [Temperature]) {
+  require size is 3 | 5 | 7 | 9, out.size == log.size - size + 1, 0 < lanes <= out.size
 
   last_row = out.size - lanes
   for at in 0..last_row by lanes {
@@ -79,8 +88,6 @@ pub simd fn append_medians<size>(log: [Temperature], count: Size, edit out: List
     twins.sweep<size>(log[start..], half, (at, front, back) => {
       log.prefetch(start + at + 2 * read_ahead)
       log.prefetch(start + half + at + 2 * read_ahead)
-      out.prefetch(out.size + block)
-      out.prefetch(out.size + half + block)
       out.extend(front)
       rows.store(edit waiting, at, back)
     })
