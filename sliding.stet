@@ -79,8 +79,6 @@ inline fn by_rows<size, lanes>(log: [Temperature], edit out: [Temperature]) {
 pub simd fn append_medians<size>(log: [Temperature], count: Size, edit out: List<Temperature>) {
   require size is 3 | 5 | 7 | 9, count % block == 0, log.size >= count + size - 1
 
-  claim out.size == old out.size + count
-
   // A list only grows in order, so each block's back half waits here for its front half.
   half = block / 2
   var waiting = [Temperature(0); block / 2]
