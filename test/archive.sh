@@ -4,3 +4,7 @@ set -e
 mkdir -p tmp
 stet build bench/main.stet -o tmp/bench
 tmp/bench
+
+# A processor with AVX-512 would otherwise never run the version for AVX2.
+stet build bench/main.stet --no-avx512 -o tmp/bench-avx2
+tmp/bench-avx2
