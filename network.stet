@@ -4,8 +4,9 @@
 // A window's median is any one of its readings, held between the middle two of the others. So the
 // networks find the middle two of an even number of readings, starting from sorted pairs.
 //
-// Nothing here may branch on a reading or use any other operation on one. That's what lets a
-// network run on many windows at once, and what makes the test on two temperatures exhaustive.
+// Nothing here may branch on a reading, or find anything but a minimum or a maximum. That's what
+// lets a network run on many windows at once, and what makes the test on two temperatures
+// exhaustive.
 import ./readings { Temperature }
 import ./rows { higher, lower }
 

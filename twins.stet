@@ -1,5 +1,5 @@
-// Finds the medians of a long stretch of windows, with a third to a half of the work of running a
-// whole network on each.
+// Finds the medians of a long stretch of windows, sharing most of a network's work between
+// neighbors.
 //
 // Twins are two windows that start a reading apart. They differ only in the first reading of one
 // and the last of the other, so the middle two of all the rest are found once, for both. That uses
@@ -18,7 +18,7 @@ pub const step = 2 * lanes
 
 pub type Row = [Temperature; lanes]
 
-// For each twins in a row, the last two and the last four readings that they share.
+// In each lane, the last two and the last four readings that its twins share.
 data Sorted { pair: Pair<lanes>, quad: Quad<lanes> }
 
 // Finds the medians of the first `2 * half` windows. It calls `emit(at, front, back)` with the rows
