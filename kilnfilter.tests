@@ -38,6 +38,19 @@ test "it agrees with sorting on a long log" (seed: u32, window: Window) {
   expect clean(log, window) == plain.clean(log, window)
 }
 
+// A position in this log doesn't fit in 16 bits. test/archive.sh tries far longer ones.
+test "it agrees with sorting on a whole day at a reading a second" {
+  window = each(windows)
+  var rng = random.new(1222)
+  log = List.filled_by(86_400, _ => Temperature(rng.between(coldest, hottest)))
+  expected = plain.clean(log, window)
+  expect clean(log, window) == expected
+
+  var buffer = List.filled(log.size, Temperature(-77))
+  clean_into(log, window, edit buffer)
+  expect buffer == expected
+}
+
 test "a spike shorter than half the window disappears, wherever it is" {
   window = each(windows)
   wild = each(coldest, hottest)

@@ -11,6 +11,9 @@ const windows: List<Window> = [3, 5, 7, 9]
 // machine doesn't fail.
 const time_limit = 2s
 
+// The longest log that's tried, at a reading a second.
+const year = 365 * 86_400
+
 // Returns whether the filter was both right and fast enough.
 fn measure(archive: [List<Temperature>], window: Window) -> Bool {
   start = Clock.monotonic()
@@ -39,10 +42,18 @@ fn measure(archive: [List<Temperature>], window: Window) -> Bool {
 }
 
 // The filter's code depends on a log's length, so this tries each one, well into the long logs.
-fn agrees_at_every_length(window: Window) -> Bool {
-  var rng = random.new(1222)
-  wild = List.filled_by(3200, _ => Temperature(rng.between(-32_768, 32_767)))
-  for size in 0..=wild.size {
+// Then it tries both sides of each power of two, where a counter could wrap, and last a year.
+fn lengths_to_try() -> List<Size> {
+  var lengths = List.filled_by(3201, size => Size(size))
+  for bits in 12..=20 {
+    lengths.extend([(1 << bits) - 1, 1 << bits, (1 << bits) + 1])
+  }
+
+  lengths + [year]
+}
+
+fn agrees_at_each_length(wild: [Temperature], window: Window) -> Bool {
+  for size in lengths_to_try() {
     log = wild[wild.size - size..]
     expected = plain.clean(log, window)
     var buffer = List.filled(size, Temperature(-77))
@@ -59,7 +70,10 @@ fn agrees_at_every_length(window: Window) -> Bool {
 fn main() -> u8 {
   archive = made_up.archive()
   Console.print("{archive.size} firings, {archive.sum(log => log.size).with_commas()} readings")
-  if windows.all(window => measure(archive, window) and agrees_at_every_length(window)) {
+
+  var rng = random.new(1222)
+  wild = List.filled_by(year, _ => Temperature(rng.between(-32_768, 32_767)))
+  if windows.all(window => measure(archive, window) and agrees_at_each_length(wild, window)) {
     0
   } else {
     1

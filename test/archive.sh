@@ -1,5 +1,6 @@
 #!/bin/sh
-# Checks the real vector instructions against sorting, on all twenty million readings.
+# Checks the real vector instructions against sorting, on all twenty million readings of the
+# archive, and on logs of many lengths, up to a year's.
 set -e
 mkdir -p tmp
 stet build bench/main.stet -o tmp/bench
