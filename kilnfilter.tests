@@ -1,4 +1,6 @@
 import random
+import sim
+import tasks
 
 const windows: List<Window> = [3, 5, 7, 9]
 const coldest = Temperature.min_value()
@@ -98,4 +100,24 @@ test "clean_into overwrites its slice, and nothing else" (log: List<Temperature>
   clean_into(log, window, edit buffer[1..log.size + 1])
   expect buffer[1..log.size + 1] == plain.clean(log, window)
   expect buffer[0] == -77 and buffer[log.size + 1] == -77
+}
+
+// Returns whether `clean_into` panics when it's given a slice of that length.
+fn is_refused(log: [Temperature], window: Window, length: Size) -> Bool {
+  sim.allow_panics(1)
+  tasks.isolated(() => {
+    var buffer = List.filled(length, Temperature(-77))
+    clean_into(log, window, edit buffer)
+  }) catch stop {
+    return stop.reason is :panic
+  }
+
+  false
+}
+
+test "clean_into refuses a slice of the wrong length, and only that" {
+  window = each(windows)
+  size = each(0, 1, 2, 9, 100, long_log)
+  length = each(0, max(size - 1, 0), size, size + 1, 2 * size)
+  expect is_refused(List.filled(size, Temperature(9000)), window, length) == (length != size)
 }
