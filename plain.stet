@@ -5,12 +5,15 @@ pub module
 
 must not panic
 
+import ./model
 import ./readings { Temperature }
 
 pub type Window = readings.Window
 
 // Gives the same answer as `kilnfilter.clean`, for checking and timing that against.
 pub fn clean(log: [Temperature], window: Window) -> List<Temperature> {
+  claim model.is_cleaned(log, window, result)
+
   List.filled_by(log.size, at => middle_value(window_around(log, window, at)))
 }
 
@@ -18,6 +21,8 @@ pub fn clean(log: [Temperature], window: Window) -> List<Temperature> {
 // that's too short for it gets the largest odd window that fits.
 internal fn window_around(log: [Temperature], window: Window, at: Size) -> [Temperature] {
   require at < log.size
+
+  claim result == model.window_at(log, window, at)
 
   size = min(window, if log.size % 2 == 1 { log.size } else { log.size - 1 })
   start = (at - size / 2).clamp(0, log.size - size)
@@ -30,6 +35,7 @@ internal fn middle_value(readings: [Temperature]) -> Temperature {
   claim readings.has(result)
   claim readings.count(reading => reading < result) <= readings.size / 2
   claim readings.count(reading => reading > result) <= readings.size / 2
+  claim model.is_median(readings, result) by { model.balanced_is_median(readings, result) }
 
   readings.sorted()[readings.size / 2]
 }

@@ -1,5 +1,6 @@
 // What the filter promises a potter, proved of the plain version. This file is only here for its
 // proofs, and the package's users can't import it.
+import ./model { window_span }
 import ./plain
 import ./readings { Temperature, Window }
 
@@ -80,13 +81,6 @@ proof fn steady_part_counts(part: [Temperature], common: Temperature) {
   claim if every i in 0..part.size { part[i] == common } {
     part.count(reading => reading == common) == part.size
   }
-}
-
-// Where the window for `at` starts and ends.
-spec fn window_span(log: [Temperature], window: Window, at: Int) -> (Int, Int) {
-  size = min(window, if log.size % 2 == 1 { log.size } else { log.size - 1 })
-  start = max(min(at - size / 2, log.size - size), 0)
-  (start, start + size)
 }
 
 // The positions from `start` up to `end`, not including it.
