@@ -37,6 +37,12 @@ pub spec fn is_median(window: [Temperature], value: Temperature) -> Bool {
   has_rank(window, window.size / 2, value)
 }
 
+// Each of the medians is that of the window that starts at the same position in the log.
+pub spec fn are_medians(log: [Temperature], size: Size, medians: [Temperature]) -> Bool {
+  medians.size + size - 1 <= log.size
+    and every at in 0..medians.size { is_median(log[at..at + size], medians[at]) }
+}
+
 pub proof fn only_one_answer(
   log: [Temperature],
   window: Window,

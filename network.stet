@@ -7,6 +7,7 @@
 // Nothing here may branch on a reading, or find anything but a minimum or a maximum. That's what
 // lets a network run on many windows at once, and what makes the test on two temperatures
 // exhaustive.
+import ./model { is_median }
 import ./readings { Temperature }
 import ./rows { higher, lower }
 
@@ -20,6 +21,8 @@ pub data Quad<lanes> { bottom: Pair<lanes>, top: Pair<lanes> }
 // that the choice of network is made when the program is built.
 pub inline fn medians<size, lanes>(log: [Temperature], at: Size) -> [Temperature; lanes] {
   require size is 3 | 5 | 7 | 9, at + lanes + size - 1 <= log.size
+
+  claim every lane in 0..lanes { is_median(log[at + lane..at + lane + size], result[lane]) }
 
   a = pair_at<lanes>(log, at + 1)
   middle = if size == 3 {

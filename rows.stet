@@ -5,6 +5,8 @@ import ./readings { Temperature }
 pub inline fn load<lanes>(log: [Temperature], at: Size) -> [Temperature; lanes] {
   require at + lanes <= log.size
 
+  claim every lane in 0..lanes { result[lane] == log[at + lane] }
+
   var row = [Temperature(0); lanes]
   for lane in 0..lanes { row[lane] = log[at + lane] }
   row
@@ -13,6 +15,10 @@ pub inline fn load<lanes>(log: [Temperature], at: Size) -> [Temperature; lanes] 
 pub inline fn store<lanes>(edit out: [Temperature], at: Size, row: [Temperature; lanes]) {
   require at + lanes <= out.size
 
+  claim every i in 0..out.size {
+    out[i] == if at <= i < at + lanes { row[i - at] } else { (old out)[i] }
+  }
+
   for lane in 0..lanes { out[at + lane] = row[lane] }
 }
 
@@ -20,6 +26,8 @@ pub inline fn lower<lanes>(
   a: [Temperature; lanes],
   b: [Temperature; lanes],
 ) -> [Temperature; lanes] {
+  claim every lane in 0..lanes { result[lane] == min(a[lane], b[lane]) }
+
   var row = [Temperature(0); lanes]
   for lane in 0..lanes { row[lane] = min(a[lane], b[lane]) }
   row
@@ -29,6 +37,8 @@ pub inline fn higher<lanes>(
   a: [Temperature; lanes],
   b: [Temperature; lanes],
 ) -> [Temperature; lanes] {
+  claim every lane in 0..lanes { result[lane] == max(a[lane], b[lane]) }
+
   var row = [Temperature(0); lanes]
   for lane in 0..lanes { row[lane] = max(a[lane], b[lane]) }
   row
@@ -39,6 +49,8 @@ pub inline fn higher_beside_lower<lanes>(
   a: [Temperature; lanes],
   b: [Temperature; lanes],
 ) -> [Temperature; lanes] {
+  claim every lane in 0..lanes { result[lane] == max(a[lane], b[lane]) }
+
   var row = [Temperature(0); lanes]
   for lane in 0..lanes { row[lane] = max_beside_min(a[lane], b[lane]) }
   row

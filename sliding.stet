@@ -1,4 +1,5 @@
 // Runs a median network along a log, with one window in each lane of a vector.
+import ./model { are_medians, is_median }
 import ./network
 import ./readings { Temperature }
 import ./rows
@@ -54,6 +55,8 @@ inline fn whole_steps<size>(log: [Temperature], edit out: [Temperature]) {
 simd fn by_narrow_rows<size>(log: [Temperature], edit out: [Temperature]) {
   require size is 3 | 5 | 7 | 9, out.size == log.size - size + 1
 
+  claim are_medians(log, size, out)
+
   if out.size >= 16 {
     by_rows<size, 16>(log, edit out)
   } else if out.size >= 8 {
@@ -66,8 +69,12 @@ simd fn by_narrow_rows<size>(log: [Temperature], edit out: [Temperature]) {
 inline fn by_rows<size, lanes>(log: [Temperature], edit out: [Temperature]) {
   require size is 3 | 5 | 7 | 9, out.size == log.size - size + 1, 0 < lanes <= out.size
 
+  claim are_medians(log, size, out)
+
   last_row = out.size - lanes
   for at in 0..last_row by lanes {
+    invariant every i in 0..at { is_median(log[i..i + size], out[i]) }
+
     rows.store(edit out, at, network.medians<size, lanes>(log, at))
   }
 
