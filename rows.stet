@@ -71,6 +71,10 @@ pub inline fn blend<lanes>(
   even: [Temperature; lanes],
   odd: [Temperature; lanes],
 ) -> [Temperature; lanes] {
+  claim every lane in 0..lanes {
+    result[lane] == if lane % 2 == 0 { even[lane] } else { odd[lane] }
+  }
+
   var row = [Temperature(0); lanes]
   for lane in 0..lanes {
     row[lane] = if lane % 2 == 0 { even[lane] } else { odd[lane] }
@@ -82,6 +86,10 @@ pub inline fn blend<lanes>(
 // Has each even lane trade places with the odd one after it.
 pub inline fn swap_neighbors<lanes>(row: [Temperature; lanes]) -> [Temperature; lanes] {
   require lanes % 2 == 0
+
+  claim every lane in 0..lanes {
+    result[lane] == row[if lane % 2 == 0 { lane + 1 } else { lane - 1 }]
+  }
 
   var swapped = [Temperature(0); lanes]
   for lane in 0..lanes {
@@ -98,6 +106,9 @@ pub inline fn step_back<lanes>(
   count: Size,
 ) -> [Temperature; lanes] {
   require count <= lanes
+
+  claim every lane in 0..count { result[lane] == previous[lanes - count + lane] }
+  claim every lane in count..lanes { result[lane] == row[lane - count] }
 
   var earlier = [Temperature(0); lanes]
   for lane in 0..lanes {

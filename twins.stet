@@ -6,6 +6,10 @@
 // every other lane of a row, so the stretch is cut in two: its front half runs in the even lanes,
 // and its back half in the odd ones. The sorted pairs and quads that make up the middle two are
 // also found only once, and later twins get them by shifting the row.
+
+part proofs/twins
+
+import ./model { has_rank, is_median }
 import ./network { Pair, Quad }
 import ./readings { Temperature }
 import ./rows
@@ -28,27 +32,70 @@ pub inline fn sweep<size>(log: [Temperature], half: Size, emit: fn(Size, Row, Ro
 
   var previous = before_start<size>(log, half)
   for at in 0..half by lanes {
+    invariant is_ready(previous, log, size, at, half)
+
     pair = pair_at(log, at + size - 2, half)
     current = Sorted { pair, quad: network.merge(step_back(previous.pair, pair, 2), pair) }
     middle = middle_of_shared<size>(previous, current)
+    proof sharing_is_right<size>(previous, current, log, at, half)
     previous = current
 
-    // The front half takes its earlier twin first, and the back half its later one. That leaves
-    // each of those medians in the lane where it belongs, so only the others have to move.
-    in_place = network.hold_between(middle, weave(log, at, half + at + size))
-    others = network.hold_between(middle, weave(log, at + size, half + at))
-    moved = rows.swap_neighbors(others)
-    emit(at, rows.blend(in_place, moved), rows.blend(moved, in_place))
+    (front, back) = finish_twins<size>(middle, log, at, half)
+    emit(at, front, back)
   }
+}
+
+// Adds each twin's own reading to the middle two that it shares. Returns the rows of medians whose
+// windows start at `at` and at `half + at`.
+inline fn finish_twins<size>(
+  middle: Pair<lanes>,
+  log: [Temperature],
+  at: Size,
+  half: Size,
+) -> (Row, Row) {
+  require size is 3 | 5 | 7 | 9, half >= 1, half + at + lanes + size - 1 <= log.size
+  proved require holds_middles(middle, log, size - 1, at + 1, half, 0)
+
+  claim every i in at..at + lanes { is_median(log[i..i + size], result.0[i - at]) }
+  claim every i in half + at..half + at + lanes {
+    is_median(log[i..i + size], result.1[i - half - at])
+  }
+
+  // The front half takes its earlier twin first, and the back half its later one. That leaves each
+  // of those medians in the lane where it belongs, so only the others have to move.
+  in_place = network.hold_between(middle, weave(log, at, half + at + size))
+  others = network.hold_between(middle, weave(log, at + size, half + at))
+  prove every lane in 0..lanes {
+    start = place(at, half, lane) + lane % 2
+    is_median(log[start..start + size], in_place[lane])
+  } by {
+    twins_are_right(middle, lane, log, place(at, half, lane), size)
+  }
+
+  prove every lane in 0..lanes {
+    start = place(at, half, lane) + 1 - lane % 2
+    is_median(log[start..start + size], others[lane])
+  } by {
+    twins_are_right(middle, lane, log, place(at, half, lane), size)
+  }
+
+  moved = rows.swap_neighbors(others)
+  (rows.blend(in_place, moved), rows.blend(moved, in_place))
 }
 
 // Stands in for the row before the first. Only its last `size - 3` lanes matter, which hold the
 // pairs that the first twins share, apart from their last.
 inline fn before_start<size>(log: [Temperature], half: Size) -> Sorted {
-  require size is 3 | 5 | 7 | 9, log.size >= half + lanes + 1
+  require size is 3 | 5 | 7 | 9, half >= 1, log.size >= half + lanes + 1
+
+  claim is_ready(result, log, size, 0, half)
 
   first = pair_at(log, 1, half)
   pair = step_back(first, first, lanes - (size - 3))
+  proof if size == 9 {
+    merge_is_right(step_back(pair, pair, 2), pair, log, size - 4 - lanes, half, lanes - 4)
+  }
+
   Sorted { pair, quad: network.merge(step_back(pair, pair, 2), pair) }
 }
 
@@ -71,7 +118,9 @@ inline fn middle_of_shared<size>(previous: Sorted, current: Sorted) -> Pair<lane
 
 // Sorts the pairs of readings that start at `at`, `at + 2` and so on, in each half.
 inline fn pair_at(log: [Temperature], at: Size, half: Size) -> Pair<lanes> {
-  require at >= 1, half + at + lanes <= log.size
+  require at >= 1, half >= 1, half + at + lanes <= log.size
+
+  claim holds_middles(result, log, 2, at, half, 0)
 
   network.sort(weave(log, at, half + at), weave(log, at + 1, half + at + 1))
 }
@@ -79,6 +128,10 @@ inline fn pair_at(log: [Temperature], at: Size, half: Size) -> Pair<lanes> {
 // Puts every other reading from `front` on in the even lanes, and from `back` on in the odd ones.
 inline fn weave(log: [Temperature], front: Size, back: Size) -> Row {
   require front + lanes <= log.size, back >= 1, back - 1 + lanes <= log.size
+
+  claim every lane in 0..lanes {
+    result[lane] == log[if lane % 2 == 0 { front + lane } else { back + lane - 1 }]
+  }
 
   rows.blend(rows.load<lanes>(log, front), rows.load<lanes>(log, back - 1))
 }
