@@ -16,6 +16,8 @@ pub const block = 512
 pub fn medians<size>(log: [Temperature], edit out: [Temperature]) {
   require size is 3 | 5 | 7 | 9, out.size == log.size - size + 1
 
+  claim are_medians(log, size, out)
+
   if out.size >= twins.step {
     by_twins<size>(log, edit out)
   } else {
@@ -26,6 +28,8 @@ pub fn medians<size>(log: [Temperature], edit out: [Temperature]) {
 // Keep narrow rows out of this function, or it may lose its version for AVX-512.
 simd fn by_twins<size>(log: [Temperature], edit out: [Temperature]) {
   require size is 3 | 5 | 7 | 9, out.size == log.size - size + 1, out.size >= twins.step
+
+  claim are_medians(log, size, out)
 
   // The last step overlaps the ones before it, so that no windows are left to do one at a time.
   last_step = out.size - twins.step
@@ -40,8 +44,13 @@ inline fn whole_steps<size>(log: [Temperature], edit out: [Temperature]) {
   require size is 3 | 5 | 7 | 9, out.size >= twins.step, out.size % twins.step == 0
   require log.size >= out.size + size - 1
 
+  claim are_medians(log, size, out)
+
   half = out.size / 2
   twins.sweep<size>(log, half, (at, front, back) => {
+    invariant every i in 0..at { is_median(log[i..i + size], out[i]) }
+    invariant every i in half..half + at { is_median(log[i..i + size], out[i]) }
+
     log.prefetch(at + read_ahead)
     log.prefetch(half + at + read_ahead)
     out.prefetch(at + write_ahead)
@@ -86,17 +95,35 @@ inline fn by_rows<size, lanes>(log: [Temperature], edit out: [Temperature]) {
 pub simd fn append_medians<size>(log: [Temperature], count: Size, edit out: List<Temperature>) {
   require size is 3 | 5 | 7 | 9, count % block == 0, log.size >= count + size - 1
 
+  spec kept = (old out).size
+  claim out.size == kept + count, out[..kept] == old out
+  claim are_medians(log, size, out[kept..])
+
   // A list only grows in order, so each block's back half waits here for its front half.
   half = block / 2
   var waiting = [Temperature(0); block / 2]
   for start in 0..count by block {
+    invariant out.size == kept + start, out[..kept] == old out
+    invariant every i in 0..start { is_median(log[i..i + size], out[kept + i]) }
+
     twins.sweep<size>(log[start..], half, (at, front, back) => {
+      invariant out.size == kept + start + at, out[..kept] == old out
+      invariant every i in 0..start + at { is_median(log[i..i + size], out[kept + i]) }
+      invariant every i in start + half..start + half + at {
+        is_median(log[i..i + size], waiting[i - start - half])
+      }
+
       log.prefetch(start + at + 2 * read_ahead)
       log.prefetch(start + half + at + 2 * read_ahead)
       out.extend(front)
       rows.store(edit waiting, at, back)
     })
 
-    for at in 0..half by twins.lanes { out.extend(rows.load<twins.lanes>(waiting, at)) }
+    for at in 0..half by twins.lanes {
+      invariant out.size == kept + start + half + at, out[..kept] == old out
+      invariant every i in 0..start + half + at { is_median(log[i..i + size], out[kept + i]) }
+
+      out.extend(rows.load<twins.lanes>(waiting, at))
+    }
   }
 }

@@ -27,7 +27,7 @@ data Sorted { pair: Pair<lanes>, quad: Quad<lanes> }
 
 // Finds the medians of the first `2 * half` windows. It calls `emit(at, front, back)` with the rows
 // of medians whose windows start at `at` and at `half + at`, in rising order of `at`.
-pub inline fn sweep<size>(log: [Temperature], half: Size, emit: fn(Size, Row, Row)) {
+pub inline fn sweep<size>(log: [Temperature], half: Size, emit: fn(Int, Row, Row)) {
   require size is 3 | 5 | 7 | 9, half >= lanes, half % lanes == 0, log.size >= 2 * half + size - 1
 
   var previous = before_start<size>(log, half)
