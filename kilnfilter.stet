@@ -8,6 +8,7 @@ pub module
 
 must not panic
 
+import ./model { is_cleaned, is_median }
 import ./plain
 import ./readings
 import ./sliding
@@ -28,7 +29,11 @@ const long_log = 2048
 // Near an end, the window slides inward to stay inside the log, so spikes disappear there too. A
 // log that's shorter than the window gets the largest odd window that fits.
 pub fn clean(log: [Temperature], window: Window) -> List<Temperature> {
-  tested claim same as plain.clean
+  claim result.size == log.size
+  claim is_cleaned(log, window, result)
+  claim same as plain.clean by {
+    model.only_one_answer(log, window, result, plain.clean(log, window))
+  }
 
   if log.size >= long_log {
     return match window {
@@ -49,6 +54,11 @@ pub fn clean(log: [Temperature], window: Window) -> List<Temperature> {
 pub fn clean_into(log: [Temperature], window: Window, edit cleaned: [Temperature]) {
   require cleaned.size == log.size
 
+  claim is_cleaned(log, window, cleaned)
+  claim cleaned == plain.clean(log, window) by {
+    model.only_one_answer(log, window, cleaned, plain.clean(log, window))
+  }
+
   match min(window, log.size) {
     9 => clean_with<9>(log, edit cleaned)
     7 | 8 => clean_with<7>(log, edit cleaned)
@@ -61,14 +71,22 @@ pub fn clean_into(log: [Temperature], window: Window, edit cleaned: [Temperature
 fn clean_with<size>(log: [Temperature], edit cleaned: [Temperature]) {
   require size is 3 | 5 | 7 | 9, size <= log.size, cleaned.size == log.size
 
+  claim is_cleaned(log, size, cleaned)
+
   reach = size / 2
   sliding.medians<size>(log, edit cleaned[reach..log.size - reach])
+  prove every at in reach..log.size - reach {
+    is_median(log[at - reach..at - reach + size], cleaned[at])
+  }
+
   fill_ends(edit cleaned, reach)
 }
 
 // Gives `clean_with`'s answer, but writes nearly all of the new list only once.
 fn clean_long<size>(log: [Temperature]) -> List<Temperature> {
   require size is 3 | 5 | 7 | 9, log.size >= long_log
+
+  claim is_cleaned(log, size, result)
 
   reach = size / 2
   var cleaned = List<Temperature>()
@@ -85,6 +103,10 @@ fn clean_long<size>(log: [Temperature]) -> List<Temperature> {
   tail = head + body
   cleaned.grow_to(log.size, 0)
   sliding.medians<size>(log[tail - reach..], edit cleaned[tail..log.size - reach])
+  prove every at in reach..log.size - reach {
+    is_median(log[at - reach..at - reach + size], cleaned[at])
+  }
+
   fill_ends(edit cleaned, reach)
   cleaned
 }
@@ -92,6 +114,10 @@ fn clean_long<size>(log: [Temperature]) -> List<Temperature> {
 // The readings near each end all share the nearest whole window.
 inline fn fill_ends(edit cleaned: [Temperature], reach: Size) {
   require 2 * reach < cleaned.size
+
+  claim every at in 0..cleaned.size {
+    cleaned[at] == (old cleaned)[at.clamp(reach, cleaned.size - reach - 1)]
+  }
 
   end = cleaned.size - reach
   first = cleaned[reach]
