@@ -1,7 +1,8 @@
-// What the filter promises a potter, proved of the plain version. This file is only here for its
-// proofs, and the package's users can't import it.
+// The filter's promises to a potter, proved of `clean`. They hold of `clean_into` and of the plain
+// version too, which are proved to give the same answers. This file is only here for its proofs,
+// and the package's users can't import it.
+import ./kilnfilter { clean }
 import ./model { window_span }
-import ./plain
 import ./readings { Temperature, Window }
 
 // A temperature that holds for more than half the window comes out as it went in. So a jump
@@ -16,7 +17,7 @@ pub proof fn lasting_temperature_is_untouched(
   require run.has(at), run.end <= log.size, 2 * (run.end - run.start) > window
   require every i in run.start..run.end { log[i] == held }
 
-  claim plain.clean(log, window)[at] == held
+  claim clean(log, window)[at] == held
 
   // The run fills more than half of this reading's window, so it holds the middle value.
   spec span = window_span(log, window, at)
@@ -45,7 +46,7 @@ pub proof fn short_spike_disappears(
   require stretch.start == 0 or at - window / 2 >= stretch.start
   require stretch.end == log.size or at + window / 2 < stretch.end
 
-  claim plain.clean(log, window)[at] == steady
+  claim clean(log, window)[at] == steady
 
   // The steady readings on the two sides of the spike outnumber it.
   spec span = window_span(log, window, at)
@@ -59,8 +60,8 @@ pub proof fn short_spike_disappears(
 pub proof fn no_temperature_is_made_up(log: [Temperature], window: Window, at: Size) {
   require at < log.size
 
-  claim plain.clean(log, window).size == log.size
-  claim log[max(at - window + 1, 0)..min(at + window, log.size)].has(plain.clean(log, window)[at])
+  claim clean(log, window).size == log.size
+  claim log[max(at - window + 1, 0)..min(at + window, log.size)].has(clean(log, window)[at])
 }
 
 // Counts a temperature that fills `from..to` of a window, or that fills all the rest of it.
