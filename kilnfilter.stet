@@ -29,6 +29,8 @@ const long_log = 2048
 // Near an end, the window slides inward to stay inside the log, so spikes disappear there too. A
 // log that's shorter than the window gets the largest odd window that fits.
 pub fn clean(log: [Temperature], window: Window) -> List<Temperature> {
+  claim never panics
+  claim terminates
   claim result.size == log.size
   claim is_cleaned(log, window, result)
   claim same as plain.clean by {
@@ -54,6 +56,9 @@ pub fn clean(log: [Temperature], window: Window) -> List<Temperature> {
 pub fn clean_into(log: [Temperature], window: Window, edit cleaned: [Temperature]) {
   require cleaned.size == log.size
 
+  claim never panics
+  claim terminates
+  claim never allocates
   claim is_cleaned(log, window, cleaned)
   claim cleaned == plain.clean(log, window) by {
     model.only_one_answer(log, window, cleaned, plain.clean(log, window))
