@@ -26,27 +26,29 @@ pub proof fn lasting_temperature_is_untouched(
     inside,
     max(run.start, span.0) - span.0,
     min(run.end, span.1) - span.0,
-    held,
+    Band { low: held, high: held },
   )
 }
 
-// A stretch is steady apart from one spike that's shorter than half the window. Its readings all
-// come out steady, wherever the stretch goes on for half a window each way or the log ends first.
+// A stretch stays inside a steady band, apart from one spike that's shorter than half the window.
+// Its readings all come out inside that band, wherever the stretch goes on for half a window each
+// way or the log ends first. A log that's shorter than the window counts as the window.
 pub proof fn short_spike_disappears(
   log: [Temperature],
   window: Window,
-  steady: Temperature,
+  steady: Band,
   stretch: Span,
   spike: Span,
   at: Size,
 ) {
-  require stretch.has(at), stretch.end <= log.size, stretch.end - stretch.start >= window
-  require 2 * (spike.end - spike.start) < window
-  require every i in stretch.start..stretch.end { spike.has(i) or log[i] == steady }
+  require stretch.has(at), stretch.end <= log.size
+  require stretch.end - stretch.start >= min(window, log.size)
+  require 2 * (spike.end - spike.start) < min(window, log.size)
+  require every i in stretch.start..stretch.end { spike.has(i) or steady.has(log[i]) }
   require stretch.start == 0 or at - window / 2 >= stretch.start
   require stretch.end == log.size or at + window / 2 < stretch.end
 
-  claim clean(log, window)[at] == steady
+  claim steady.has(clean(log, window)[at])
 
   // The steady readings on the two sides of the spike outnumber it.
   spec span = window_span(log, window, at)
@@ -64,23 +66,24 @@ pub proof fn no_temperature_is_made_up(log: [Temperature], window: Window, at: S
   claim log[max(at - window + 1, 0)..min(at + window, log.size)].has(clean(log, window)[at])
 }
 
-// Counts a temperature that fills `from..to` of a window, or that fills all the rest of it.
-proof fn count_steady_readings(inside: [Temperature], from: Int, to: Int, common: Temperature) {
+// Counts the readings in a band that fills `from..to` of a window, or that fills all the rest of
+// it.
+proof fn count_steady_readings(inside: [Temperature], from: Int, to: Int, steady: Band) {
   require 0 <= from <= to <= inside.size
 
-  spec count = inside.count(reading => reading == common)
-  claim if every i in from..to { inside[i] == common } { count >= to - from }
-  claim if every i in 0..inside.size { from <= i < to or inside[i] == common } {
+  spec count = inside.count(reading => steady.has(reading))
+  claim if every i in from..to { steady.has(inside[i]) } { count >= to - from }
+  claim if every i in 0..inside.size { from <= i < to or steady.has(inside[i]) } {
     count >= inside.size - (to - from)
   }
 
-  steady_part_counts(inside[..from], common)
-  steady_part_counts(inside[from..to], common)
+  steady_part_counts(inside[..from], steady)
+  steady_part_counts(inside[from..to], steady)
 }
 
-proof fn steady_part_counts(part: [Temperature], common: Temperature) {
-  claim if every i in 0..part.size { part[i] == common } {
-    part.count(reading => reading == common) == part.size
+proof fn steady_part_counts(part: [Temperature], steady: Band) {
+  claim if every i in 0..part.size { steady.has(part[i]) } {
+    part.count(reading => steady.has(reading)) == part.size
   }
 }
 
@@ -88,3 +91,9 @@ proof fn steady_part_counts(part: [Temperature], common: Temperature) {
 pub data Span { start: Size, end: Size } where start <= end
 
 pub spec fn Span.has(self, at: Int) -> Bool { @start <= at < @end }
+
+// The temperatures from `low` to `high`, including both. A real sensor wanders a little, so a
+// steady stretch needn't be a single temperature.
+pub data Band { low: Temperature, high: Temperature }
+
+pub spec fn Band.has(self, reading: Temperature) -> Bool { @low <= reading <= @high }
