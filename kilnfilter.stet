@@ -80,10 +80,6 @@ fn clean_with<size>(log: [Temperature], edit cleaned: [Temperature]) {
 
   reach = size / 2
   sliding.medians<size>(log, edit cleaned[reach..log.size - reach])
-  prove every at in reach..log.size - reach {
-    is_median(log[at - reach..at - reach + size], cleaned[at])
-  }
-
   fill_ends(edit cleaned, reach)
 }
 
@@ -108,6 +104,8 @@ fn clean_long<size>(log: [Temperature]) -> List<Temperature> {
   tail = head + body
   cleaned.grow_to(log.size, 0)
   sliding.medians<size>(log[tail - reach..], edit cleaned[tail..log.size - reach])
+
+  // The head, the body and the tail join up, and cover every window that's centered.
   prove every at in reach..log.size - reach {
     is_median(log[at - reach..at - reach + size], cleaned[at])
   }

@@ -76,7 +76,7 @@ pub inline fn middle_of_4<lanes>(a: Pair<lanes>, b: Pair<lanes>) -> Pair<lanes> 
   sort(higher(a.low, b.low), lower(a.high, b.high))
 }
 
-// Takes 6 operations. It came from a search of short networks, and the tests try all of its cases.
+// Takes 6 operations. It came from a search of short networks.
 pub inline fn middle_of_6<lanes>(pair: Pair<lanes>, quad: Quad<lanes>) -> Pair<lanes> {
   near = sort(
     higher(pair.low, quad.bottom.high),

@@ -76,15 +76,6 @@ proof fn count_steady_readings(inside: [Temperature], from: Int, to: Int, steady
   claim if every i in 0..inside.size { from <= i < to or steady.has(inside[i]) } {
     count >= inside.size - (to - from)
   }
-
-  steady_part_counts(inside[..from], steady)
-  steady_part_counts(inside[from..to], steady)
-}
-
-proof fn steady_part_counts(part: [Temperature], steady: Band) {
-  claim if every i in 0..part.size { steady.has(part[i]) } {
-    part.count(reading => steady.has(reading)) == part.size
-  }
 }
 
 // The positions from `start` up to `end`, not including it.

@@ -65,6 +65,8 @@ inline fn finish_twins<size>(
   // of those medians in the lane where it belongs, so only the others have to move.
   in_place = network.hold_between(middle, weave(log, at, half + at + size))
   others = network.hold_between(middle, weave(log, at + size, half + at))
+
+  // An even lane of `in_place` has its earlier twin's median, and an odd lane its later twin's.
   prove every lane in 0..lanes {
     start = place(at, half, lane) + lane % 2
     is_median(log[start..start + size], in_place[lane])
@@ -72,6 +74,7 @@ inline fn finish_twins<size>(
     twins_are_right(middle, lane, log, place(at, half, lane), size)
   }
 
+  // In `others` it's the other way round.
   prove every lane in 0..lanes {
     start = place(at, half, lane) + 1 - lane % 2
     is_median(log[start..start + size], others[lane])

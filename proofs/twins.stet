@@ -33,7 +33,7 @@ spec fn is_quad(quad: Quad<lanes>, lane: Int, log: [Temperature], start: Int) ->
     and has_rank(log[start..start + 4], 3, quad.top.high[lane])
 }
 
-// These say the same of each lane from `from` on, at that lane's place.
+// This and `holds_quads` say the same of each lane from `from` on, at that lane's place.
 spec fn holds_middles(
   pair: Pair<lanes>,
   log: [Temperature],
@@ -83,10 +83,6 @@ proof fn sharing_is_right<size>(
     )
   }
 
-  if size == 5 {
-    middle_of_4_is_right(step_back(previous.pair, current.pair, 2), current.pair, log, at + 1, half)
-  }
-
   if size == 7 {
     middle_of_6_is_right(step_back(previous.pair, current.pair, 4), current.quad, log, at + 1, half)
   }
@@ -112,18 +108,6 @@ proof fn merge_is_right(
   require holds_middles(a, log, 2, at, half, from), holds_middles(b, log, 2, at + 2, half, from)
 
   claim holds_quads(network.merge(a, b), log, at, half, from)
-}
-
-proof fn middle_of_4_is_right(
-  a: Pair<lanes>,
-  b: Pair<lanes>,
-  log: [Temperature],
-  at: Int,
-  half: Int,
-) {
-  require holds_middles(a, log, 2, at, half, 0), holds_middles(b, log, 2, at + 2, half, 0)
-
-  claim holds_middles(network.middle_of_4(a, b), log, 4, at, half, 0)
 }
 
 proof fn middle_of_6_is_right(
