@@ -4,6 +4,9 @@
 - **Is a short burst at the very end of a log a spike, or the start of a real jump?** The readings
   can't tell. It's treated as a spike, at either end, since one wild value ruins a chart's scale. So
   a chart of a running firing shows a real jump only once it has lasted for more than half a window.
+- **Is a log that's shorter than the window a steady stretch?** Only for a spike that's shorter than
+  half of that log. With a window of 9, three wild readings among five outvote the other two, and
+  all five come out wild, since nothing shows which of them are the spike.
 
 ## Rules that must always hold
 1. Each cleaned reading is exactly what I'd get by sorting its window and taking the middle value.

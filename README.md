@@ -48,11 +48,20 @@ Spikes that fall in the same window count together. A spike within half a window
 Just copying the archive takes about 2 ms there, so the filter mostly waits for memory, and can take twice as long when other programs crowd the cache. It uses one thread, since one log is too little work to gain from more. `clean` allocates only its result, and `clean_into` allocates nothing.
 
 ## What's proved, and what's only tested
-plain.stet is the plain version, which sorts each window and takes the middle value. These are **proved of the plain version**, for every log and window (proved.stet):
-- On a steady stretch that's at least a window long, one spike that's shorter than half the window disappears, and the readings around it stay steady. That covers each reading for which the stretch goes on for half a window each way, or as far as the log's end.
-- A temperature that holds for more than half the window comes out as it went in. So a jump between two of them stays just as sharp, and happens at the same moment.
+These are **proved of `clean` and `clean_into`**, for every window and every log, however long:
+- They give exactly the answer of plain.stet, which sorts each window and takes the middle value.
 - There's one cleaned reading for each logged one, and it's a temperature that was logged less than a window away.
+- A temperature that holds for more than half the window comes out as it went in. So a jump between two of them stays just as sharp, and happens at the same moment.
+- If a stretch of at least a window stays inside some band of temperatures, apart from one spike that's shorter than half the window, it comes out inside that band. So on a perfectly steady stretch, the spike leaves no trace. That covers each reading for which the stretch goes on for half a window each way, or as far as the log's end. If the log is shorter than the window, the stretch has to be all of it, and the spike shorter than half of it.
+- They always finish, and never panic, given a slice of the right length and enough memory.
 
-**Proved of the fast version:** no index or sum can go out of range, so no log makes it panic. That `clean_into`'s slice has the right length is checked at run time, unless your program proves it. With AVX-512, some maximums are worked out from the minimum by exclusive or, and that's proved to give the maximum.
+The claims are in kilnfilter.stet and proved.stet. To follow the proof, start at model.stet, which says what a cleaned log is by counting, and shows that there's only one. Both versions are proved to give it. For the fast one, each network finds a median (network.stet), neighboring windows share the right readings (twins.stet and proofs/twins.stet), each median lands in its place (sliding.stet), and the parts of a log join up (kilnfilter.stet).
 
-**Only tested:** that the fast version gives exactly the plain one's answers. Each network is tried on every window of zeros and ones, which for such a network settles every window. The whole filter is compared on generated logs, short and long, and on every length up to 100. As optimized vector code, built with and without AVX-512, it's compared on every length up to 3,200 and on all twenty million readings of the archive, with each window. Spikes and jumps are also tried on it directly, at every position in a short log.
+**Checked by the compiler,** in this project but not again in yours: `clean_into` never allocates.
+
+**Checked at run time:** `clean_into` panics if its slice isn't as long as the log. A test tries slices that are too short and too long.
+
+**Only tested:**
+- The machine code. The proofs are about the source, with and without AVX-512, and rely on Stet's compiler and standard library. So test/archive.sh compares optimized builds, with and without AVX-512, against sorting. It tries each window on the whole archive, on every length up to 3,200, around each power of two up to a million, and on one log of 31 million readings, which is a year at a reading a second. It only covers the processor that runs it, and hasn't been run on arm64.
+- That the plain version picks the windows that this page describes. Its tests have answers that were worked out by hand.
+- Speed. That script fails if a pass over the archive takes more than two seconds. The times in the table, and the memory that `clean` uses, were only measured.
