@@ -64,4 +64,4 @@ The claims are in kilnfilter.stet and proved.stet. To follow the proof, start at
 **Only tested:**
 - The machine code. The proofs are about the source, with and without AVX-512, and rely on Stet's compiler and standard library. So test/archive.sh compares optimized builds, with and without AVX-512, against sorting. It tries each window on the whole archive, on every length up to 3,200, around each power of two up to a million, and on one log of 31 million readings, which is a year at a reading a second. It only covers the processor that runs it, and hasn't been run on arm64.
 - That the plain version picks the windows that this page describes. Its tests have answers that were worked out by hand.
-- Speed. That script fails if a pass over the archive takes more than two seconds. The times in the table, and the memory that `clean` uses, were only measured.
+- Speed, and the use of vector instructions. That script fails if a pass over the archive takes more than two seconds, or unless both calls are 30 times as fast as sorting, which takes vectors. The times in the table, and the memory that `clean` uses, were only measured.

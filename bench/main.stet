@@ -11,6 +11,10 @@ const windows: List<Window> = [3, 5, 7, 9]
 // machine doesn't fail.
 const time_limit = 2s
 
+// On vectors, even of 16 bytes, the filter is about 100 times as fast as sorting, or more. Without
+// them it's 7 to 20 times as fast, which is still well inside the time limit.
+const least_speedup = 30
+
 // The longest log that's tried, at a reading a second.
 const year = 365 * 86_400
 
@@ -39,6 +43,35 @@ fn measure(archive: [List<Temperature>], window: Window) -> Bool {
   if not agrees { Log.line("window {window} disagrees with sorting") }
   if not is_fast { Log.line("window {window} took more than {time_limit}") }
   agrees and is_fast
+}
+
+// Returns whether both calls are as far ahead of sorting as only vectors can take them. It times
+// one log, so that waiting for memory doesn't hide the difference.
+fn has_vector_speed(log: [Temperature], window: Window) -> Bool {
+  var cleaned = List<Temperature>()
+  plain_time = best_time(() => { cleaned = plain.clean(log, window) })
+  clean_time = best_time(() => { cleaned = kilnfilter.clean(log, window) })
+  reuse_time = best_time(() => kilnfilter.clean_into(log, window, edit cleaned))
+  Console.print("  one log: clean {clean_time}, clean_into {reuse_time}, sorting {plain_time}")
+
+  is_fast = max(clean_time, reuse_time) * least_speedup <= plain_time
+  if not is_fast {
+    Log.line("window {window} is too slow to be running on vectors")
+  }
+
+  is_fast
+}
+
+// On a busy machine, some of these short runs still go undisturbed.
+fn best_time(work: fn()) -> Duration {
+  var best = time_limit
+  for _ in 0..100 {
+    start = Clock.monotonic()
+    work()
+    best = min(best, Clock.monotonic() - start)
+  }
+
+  best
 }
 
 // The filter's code depends on a log's length, so this tries each one, well into the long logs.
@@ -73,9 +106,11 @@ fn main() -> u8 {
 
   var rng = random.new(1222)
   wild = List.filled_by(year, _ => Temperature(rng.between(-32_768, 32_767)))
-  if windows.all(window => measure(archive, window) and agrees_at_each_length(wild, window)) {
-    0
-  } else {
-    1
-  }
+  passes = windows.all(window => {
+    measure(archive, window)
+      and has_vector_speed(archive[0], window)
+      and agrees_at_each_length(wild, window)
+  })
+
+  if passes { 0 } else { 1 }
 }
