@@ -51,7 +51,7 @@ Just copying the archive takes about 2 ms there, so the filter mostly waits for 
 These are **proved of `clean` and `clean_into`**, for every window and every log, however long:
 - They give exactly the answer of plain.stet, which sorts each window and takes the middle value.
 - There's one cleaned reading for each logged one, and it's a temperature that was logged less than a window away.
-- A temperature that holds for more than half the window comes out as it went in. So a jump between two of them stays just as sharp, and happens at the same moment.
+- Readings that stay inside some band of temperatures for more than half the window come out inside that band, so a temperature that holds exactly comes out as it went in. A jump between two such bands stays just as sharp, and happens at the same moment.
 - If a stretch of at least a window stays inside some band of temperatures, apart from one spike that's shorter than half the window, it comes out inside that band. So on a perfectly steady stretch, the spike leaves no trace. That covers each reading for which the stretch goes on for half a window each way, or as far as the log's end. If the log is shorter than the window, the stretch has to be all of it, and the spike shorter than half of it.
 - They always finish, and never panic, given a slice of the right length and enough memory.
 

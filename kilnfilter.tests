@@ -76,6 +76,15 @@ test "a jump between lasting temperatures is untouched, wherever it is" {
   }
 }
 
+test "a jump stays sharp and in place when the sensor wanders" (seed: u32, window: Window) {
+  var rng = random.new(seed)
+  lasting = window / 2 + 1
+  moment = rng.between(lasting, 100 - lasting)
+  levels = List.filled_by(100, at => if at < moment { 9000 } else { 6500 })
+  log = levels.map(level => Temperature(level + rng.between(-5, 5)))
+  for at, reading in clean(log, window) { expect (reading - levels[at]).abs() <= 5 }
+}
+
 test "a door that's open for just over half the window stays visible" {
   window = each(windows)
   var log = List.filled(45, Temperature(9000))

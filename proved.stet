@@ -5,19 +5,20 @@ import ./kilnfilter { clean }
 import ./model { window_span }
 import ./readings { Temperature, Window }
 
-// A temperature that holds for more than half the window comes out as it went in. So a jump
-// between two such temperatures is neither blurred nor moved.
-pub proof fn lasting_temperature_is_untouched(
+// Readings that stay inside a band for more than half the window come out inside that band. So a
+// jump between two such bands is neither blurred nor moved, and a temperature that holds exactly
+// comes out as it went in.
+pub proof fn lasting_temperature_stays(
   log: [Temperature],
   window: Window,
-  held: Temperature,
+  held: Band,
   run: Span,
   at: Size,
 ) {
   require run.has(at), run.end <= log.size, 2 * (run.end - run.start) > window
-  require every i in run.start..run.end { log[i] == held }
+  require every i in run.start..run.end { held.has(log[i]) }
 
-  claim clean(log, window)[at] == held
+  claim held.has(clean(log, window)[at])
 
   // The run fills more than half of this reading's window, so it holds the middle value.
   spec span = window_span(log, window, at)
@@ -26,7 +27,7 @@ pub proof fn lasting_temperature_is_untouched(
     inside,
     max(run.start, span.0) - span.0,
     min(run.end, span.1) - span.0,
-    Band { low: held, high: held },
+    held,
   )
 }
 
