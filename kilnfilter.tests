@@ -66,6 +66,20 @@ test "a spike shorter than half the window disappears, wherever it is" {
   }
 }
 
+// NOTES.md asks the owner about this. The second log is just as much a spike of two readings on a
+// steady 32000, so no filter could remove every spike of up to four readings from it.
+test "in a log that's shorter than the window, the majority wins" {
+  expect clean([9000, 9000, 9000, 32000, 32000], 9) == [9000, 9000, 9000, 9000, 9000]
+  expect clean([9000, 9000, 32000, 32000, 32000], 9) == [32000, 32000, 32000, 32000, 32000]
+}
+
+test "a spike close to a jump can shift it, or hide a short drop" {
+  expect clean([9000, 9000, 9000, 0, 9000, 6500, 6500, 6500], 3)
+    == [9000, 9000, 9000, 9000, 6500, 6500, 6500, 6500]
+  expect clean([9000, 9000, 9000, 6500, 32000, 32000, 6500, 9000, 9000, 9000], 5)
+    == List.filled(10, Temperature(9000))
+}
+
 test "a jump between lasting temperatures is untouched, wherever it is" {
   window = each(windows)
   after = each(Temperature(6500), 9001, coldest, hottest)
