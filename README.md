@@ -1,7 +1,7 @@
 # kilnfilter
 A Stet package that removes electrical spikes from a kiln's temperature log, and keeps real jumps, such as the drop when the door is opened. It replaces each reading with the median of a short window around it. A fixed network of minimums and maximums finds the medians of 64 windows at once, on vector instructions.
 
-Add it to your program with `stet add DIR pottery/kilnfilter`, where DIR is this folder.
+Add it to your program with `stet add DIR pottery/kilnfilter`, where DIR is this folder. Your program's first release then takes about half a minute longer, while Stet proves parts of the package again.
 
 ```stet
 import pottery/kilnfilter { Temperature }
@@ -62,6 +62,6 @@ The claims are in kilnfilter.stet and proved.stet. To follow the proof, start at
 **Checked at run time:** `clean_into` panics if its slice isn't as long as the log. A test tries slices that are too short and too long.
 
 **Only tested:**
-- The machine code. The proofs are about the source, with and without AVX-512, and rely on Stet's compiler and standard library. So test/archive.sh compares optimized builds, with and without AVX-512, against sorting. It tries each window on the whole archive, on every length up to 3,200, around each power of two up to a million, and on one log of 31 million readings, which is a year at a reading a second. It only covers the processor that runs it, and hasn't been run on arm64.
+- The machine code. The proofs are about the source, with and without AVX-512, and rely on Stet's compiler and standard library. So test/archive.sh compares optimized builds, with and without AVX-512, against sorting. It tries each window on the whole archive, on every length up to 3,200, around each power of two up to a million, and on one log of 31 million readings, which is a year at a reading a second. It only covers the processor that runs it, so it skips the version for x86-64 without AVX2 wherever there's AVX2. It doesn't try JavaScript or Wasm, and hasn't been run on arm64.
 - That the plain version picks the windows that this page describes. Its tests have answers that were worked out by hand.
 - Speed, and the use of vector instructions. That script fails if a pass over the archive takes more than two seconds, or unless both calls are 30 times as fast as sorting, which takes vectors. The times in the table, and the memory that `clean` uses, were only measured.
