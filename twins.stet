@@ -71,6 +71,7 @@ inline fn finish_twins<size>(
     start = place(at, half, lane) + lane % 2
     is_median(log[start..start + size], in_place[lane])
   } by {
+    // A twin's median is its own reading, held between the middle two.
     twins_are_right(middle, lane, log, place(at, half, lane), size)
   }
 
