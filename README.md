@@ -32,7 +32,9 @@ Pick the smallest one that removes your spikes. The filter tells a spike from a 
 
 Spikes that fall in the same window count together. A spike within half a window of a jump can shift that jump, and one in the middle of a short drop can hide the drop.
 
-**At the two ends,** the window slides inward to stay inside the log, so even a spike in the very first or last reading disappears. The price is that a climb is flattened there: with a window of 5, `1 2 3 4 5 6 7` becomes `3 3 3 4 5 5 5`. A log that's shorter than the window gets the largest odd window that fits, and the table goes by that window. So in such a log, a spike that's half of it or more can overwrite the good readings. A log of fewer than three readings comes back unchanged.
+**At the two ends,** the window slides inward to stay inside the log, so even a spike in the very first or last reading disappears. The price is that a climb is flattened there: with a window of 5, `1 2 3 4 5 6 7` becomes `3 3 3 4 5 5 5`. And a short burst at a log's very end counts as a spike, so a chart of a running firing shows a real jump only once it has lasted for more than half a window.
+
+**A log that's shorter than the window** gets the largest odd window that fits, and the table goes by that window. So in such a log the majority wins, and a spike that's half of it or more can overwrite the good readings. A log of fewer than three readings comes back unchanged.
 
 ## Speed
 `stet build bench/load.stet -o tmp/load && tmp/load` cleans a made-up archive of 500 firings, with twenty million readings, 400 times over in about a second. It drops each cleaned log before it makes the next. These are the times for one pass over the archive, on one core of a Xeon:

@@ -66,8 +66,8 @@ test "a spike shorter than half the window disappears, wherever it is" {
   }
 }
 
-// NOTES.md asks the owner about this. The second log is just as much a spike of two readings on a
-// steady 32000, so no filter could remove every spike of up to four readings from it.
+// The second log is just as much a spike of two readings on a steady 32000, so no filter could
+// remove every spike of up to four readings from it.
 test "in a log that's shorter than the window, the majority wins" {
   expect clean([9000, 9000, 9000, 32000, 32000], 9) == [9000, 9000, 9000, 9000, 9000]
   expect clean([9000, 9000, 32000, 32000, 32000], 9) == [32000, 32000, 32000, 32000, 32000]
