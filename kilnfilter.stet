@@ -13,6 +13,7 @@ import ./plain
 import ./readings
 import ./sliding
 import ./twins
+import ./wild
 
 // An i16 in tenths of a degree, Celsius or Fahrenheit, so 1222.5 degrees is 12225.
 pub type Temperature = readings.Temperature
@@ -20,6 +21,10 @@ pub type Temperature = readings.Temperature
 // The number of readings in a window: 3, 5, 7 or 9. Those remove spikes of up to 1, 2, 3 and 4
 // readings. For a number from outside, `Window.of(n)` returns none if it isn't one of them.
 pub type Window = readings.Window
+
+// How far a reading may be from its cleaned value, up or down, before it's wild. It's from 0 to
+// 65,535 tenths of a degree. For a number from outside, `Tolerance.of(n)` returns none if it isn't.
+pub type Tolerance = readings.Tolerance
 
 // A shorter log's result is made of zeros and then overwritten, which costs little in the cache.
 const long_log = 2048
@@ -71,6 +76,28 @@ pub fn clean_into(log: [Temperature], window: Window, edit cleaned: [Temperature
     3 | 4 => clean_with<3>(log, edit cleaned)
     else => cleaned.copy_from(log)  // Two readings can't outvote each other.
   }
+}
+
+// Returns the log with each wild reading replaced by its cleaned value, and all the others exactly
+// as they were logged.
+pub fn repair(log: [Temperature], window: Window, tolerance: Tolerance) -> List<Temperature> {
+  var repaired = clean(log, window)
+  wild.restore_good(log, tolerance, edit repaired)
+  repaired
+}
+
+// Like `repair`, but overwrites `repaired`, so that one buffer can serve many logs. It panics
+// unless `repaired` is exactly as long as the log.
+pub fn repair_into(
+  log: [Temperature],
+  window: Window,
+  tolerance: Tolerance,
+  edit repaired: [Temperature],
+) {
+  require repaired.size == log.size
+
+  clean_into(log, window, edit repaired)
+  wild.restore_good(log, tolerance, edit repaired)
 }
 
 fn clean_with<size>(log: [Temperature], edit cleaned: [Temperature]) {

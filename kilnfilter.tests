@@ -125,12 +125,22 @@ test "clean_into overwrites its slice, and nothing else" (log: List<Temperature>
   expect buffer[0] == -77 and buffer[log.size + 1] == -77
 }
 
-// Returns whether `clean_into` panics when it's given a slice of that length.
-fn is_refused(log: [Temperature], window: Window, length: Size) -> Bool {
+// Returns whether `clean_into` panics when it's given a slice of that length. With a tolerance, it
+// tries `repair_into` instead.
+fn is_refused(
+  log: [Temperature],
+  window: Window,
+  length: Size,
+  repair_by: Tolerance? = none,
+) -> Bool {
   sim.allow_panics(1)
   tasks.isolated(() => {
     var buffer = List.filled(length, Temperature(-77))
-    clean_into(log, window, edit buffer)
+    if repair_by is some(tolerance) {
+      repair_into(log, window, tolerance, edit buffer)
+    } else {
+      clean_into(log, window, edit buffer)
+    }
   }) catch stop {
     return stop.reason is :panic
   }
@@ -143,4 +153,11 @@ test "clean_into refuses a slice of the wrong length, and only that" {
   size = each(0, 1, 2, 9, 100, long_log)
   length = each(0, max(size - 1, 0), size, size + 1, 2 * size)
   expect is_refused(List.filled(size, Temperature(9000)), window, length) == (length != size)
+}
+
+test "repair_into refuses a slice of the wrong length, and only that" {
+  window = each(windows)
+  size = each(0, 1, 2, 9, 100, long_log)
+  length = each(0, max(size - 1, 0), size, size + 1, 2 * size)
+  expect is_refused(List.filled(size, Temperature(9000)), window, length, 100) == (length != size)
 }

@@ -9,12 +9,21 @@ import ./model
 import ./readings { Temperature }
 
 pub type Window = readings.Window
+pub type Tolerance = readings.Tolerance
 
 // Gives the same answer as `kilnfilter.clean`, for checking and timing that against.
 pub fn clean(log: [Temperature], window: Window) -> List<Temperature> {
   claim model.is_cleaned(log, window, result)
 
   List.filled_by(log.size, at => middle_value(window_around(log, window, at)))
+}
+
+// Gives the same answer as `kilnfilter.repair`.
+pub fn repair(log: [Temperature], window: Window, tolerance: Tolerance) -> List<Temperature> {
+  cleaned = clean(log, window)
+  List.filled_by(log.size, at => {
+    if (Int(log[at]) - cleaned[at]).abs() > tolerance { cleaned[at] } else { log[at] }
+  })
 }
 
 // The window is centered on `at`, unless it has to slide inward to stay inside the log. A log
