@@ -26,6 +26,11 @@ pub type Window = readings.Window
 // 65,535 tenths of a degree. For a number from outside, `Tolerance.of(n)` returns none if it isn't.
 pub type Tolerance = readings.Tolerance
 
+// A whole unbroken run of wild readings: its `start` and `length`, the position `worst_at` and the
+// `error` of its worst reading, and whether it `is_settled`, so that no later reading can change
+// it.
+pub type Spike = readings.Spike
+
 // A shorter log's result is made of zeros and then overwritten, which costs little in the cache.
 const long_log = 2048
 
@@ -98,6 +103,14 @@ pub fn repair_into(
 
   clean_into(log, window, edit repaired)
   wild.restore_good(log, tolerance, edit repaired)
+}
+
+// Returns the log's spikes, earliest first. They cover just the readings that `repair` changes.
+//
+// A spike is settled once the log has a whole window of readings, and more than half a window of
+// them follow the spike. Until then, it may be the start of a real jump.
+pub fn list_spikes(log: [Temperature], window: Window, tolerance: Tolerance) -> List<Spike> {
+  wild.spikes(log, clean(log, window), window, tolerance)
 }
 
 fn clean_with<size>(log: [Temperature], edit cleaned: [Temperature]) {

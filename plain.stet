@@ -10,6 +10,7 @@ import ./readings { Temperature }
 
 pub type Window = readings.Window
 pub type Tolerance = readings.Tolerance
+pub type Spike = readings.Spike
 
 // Gives the same answer as `kilnfilter.clean`, for checking and timing that against.
 pub fn clean(log: [Temperature], window: Window) -> List<Temperature> {
@@ -24,6 +25,32 @@ pub fn repair(log: [Temperature], window: Window, tolerance: Tolerance) -> List<
   List.filled_by(log.size, at => {
     if (Int(log[at]) - cleaned[at]).abs() > tolerance { cleaned[at] } else { log[at] }
   })
+}
+
+// Gives the same answer as `kilnfilter.list_spikes`.
+pub fn list_spikes(log: [Temperature], window: Window, tolerance: Tolerance) -> List<Spike> {
+  cleaned = clean(log, window)
+  errors = List.filled_by(log.size, at => Int(log[at]) - cleaned[at])
+
+  // Each good reading, and the log's end, closes any run of wild ones that's just before it.
+  var spikes = List<Spike>(), start: Size = 0
+  for end in 0..=log.size {
+    if end < log.size and errors[end].abs() > tolerance { continue }
+
+    if errors[start..end].find_max_by(error => error.abs()) is some(worst) {
+      spikes.push(Spike {
+        start,
+        length: end - start,
+        worst_at: start + worst,
+        error: errors[start + worst],
+        is_settled: log.size >= window and 2 * (log.size - end) > window,
+      })
+    }
+
+    start = end + 1
+  }
+
+  spikes
 }
 
 // The window is centered on `at`, unless it has to slide inward to stay inside the log. A log

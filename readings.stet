@@ -9,3 +9,18 @@ pub type Window = Int where 3 <= it <= 9 and it % 2 == 1
 
 // How far a reading may be from its cleaned value without being wild, in tenths of a degree.
 pub type Tolerance = Int where 0 <= it <= 65_535
+
+// A whole unbroken run of wild readings. Positions count from 0.
+pub data Spike {
+  start: Size,
+  length: Size,
+
+  // The position of the reading whose error is largest in size, or the earliest of them on a tie.
+  worst_at: Size,
+
+  // That reading minus its cleaned value.
+  error: Int,
+
+  // Whether the spike stays as it is, however the log goes on.
+  is_settled: Bool,
+}

@@ -1,5 +1,8 @@
 // Compares a log with its cleaned version, on vector instructions, to tell which readings are wild.
-import ./readings { Temperature, Tolerance }
+import ./readings { Spike, Temperature, Tolerance, Window }
+
+// The search for a wild reading looks at this many at once.
+const stride = 64
 
 // Turns a cleaned log into a repaired one, by putting back each logged reading that isn't wild.
 pub simd fn restore_good(log: [Temperature], tolerance: Tolerance, edit cleaned: [Temperature]) {
@@ -8,6 +11,78 @@ pub simd fn restore_good(log: [Temperature], tolerance: Tolerance, edit cleaned:
   for at, reading in log {
     cleaned[at] = if is_wild(reading, cleaned[at], tolerance) { cleaned[at] } else { reading }
   }
+}
+
+// Lists the runs of wild readings, given what cleaning with that window gave.
+pub simd fn spikes(
+  log: [Temperature],
+  cleaned: [Temperature],
+  window: Window,
+  tolerance: Tolerance,
+) -> List<Spike> {
+  require cleaned.size == log.size
+
+  var found = List<Spike>(), from: Size = 0
+  while next_wild(log, cleaned, tolerance, from) is some(start) {
+    spike = spike_from(log, cleaned, window, tolerance, start)
+    found.push(spike)
+    from = start + spike.length
+  }
+
+  found
+}
+
+// Returns the position of the first wild reading at or after `from`.
+inline fn next_wild(
+  log: [Temperature],
+  cleaned: [Temperature],
+  tolerance: Tolerance,
+  from: Size,
+) -> Size? {
+  require cleaned.size == log.size, from <= log.size
+
+  var at = from
+  while at + stride <= log.size {
+    var bits: u64 = 0
+    for lane in 0..stride {
+      bits |= if is_wild(log[at + lane], cleaned[at + lane], tolerance) {
+        u64(1) << lane
+      } else {
+        0
+      }
+    }
+
+    if bits != 0 { return at + bits.trailing_zeros() }
+    at += stride
+  }
+
+  for i in at..log.size {
+    if is_wild(log[i], cleaned[i], tolerance) { return i }
+  }
+
+  none
+}
+
+// Follows the run of wild readings that begins at `start` to its end.
+inline fn spike_from(
+  log: [Temperature],
+  cleaned: [Temperature],
+  window: Window,
+  tolerance: Tolerance,
+  start: Size,
+) -> Spike {
+  require cleaned.size == log.size, start < log.size
+
+  var end = start + 1, worst_at = start, worst = Int(log[start]) - cleaned[start]
+  while end < log.size and is_wild(log[end], cleaned[end], tolerance) {
+    error = Int(log[end]) - cleaned[end]
+    if error.abs() > worst.abs() { (worst_at, worst) = (end, error) }
+    end += 1
+  }
+
+  // The good reading at `end` needs a whole window of its own, or it could still turn wild.
+  is_settled = log.size >= window and end + window / 2 < log.size
+  Spike { start, length: end - start, worst_at, error: worst, is_settled }
 }
 
 // An error takes 17 bits, but its size fits in 16 without a sign, which keeps the lanes narrow.

@@ -1,5 +1,5 @@
 // Tests repairing and listing, as a program that imports the package sees them.
-import kilnfilter { Temperature, Tolerance, Window, clean, repair, repair_into }
+import kilnfilter { Spike, Temperature, Tolerance, Window, clean, list_spikes, repair, repair_into }
 import random
 import ../plain
 
@@ -15,6 +15,21 @@ fn repaired(log: [Temperature], window: Window, tolerance: Tolerance) -> List<Te
   repair_into(log, window, tolerance, edit buffer[1..log.size + 1])
   expect buffer == [Temperature(-77)] + expected + [Temperature(-77)]
   expected
+}
+
+// Returns the log's spikes, once the plain version agrees on them.
+fn listed(log: [Temperature], window: Window, tolerance: Tolerance) -> List<Spike> {
+  expected = plain.list_spikes(log, window, tolerance)
+  expect list_spikes(log, window, tolerance) == expected
+  expected
+}
+
+fn settled(start: Size, length: Size, worst_at: Size, error: Int) -> Spike {
+  Spike { start, length, worst_at, error, is_settled: true }
+}
+
+fn unsettled(start: Size, length: Size, worst_at: Size, error: Int) -> Spike {
+  Spike { start, length, worst_at, error, is_settled: false }
 }
 
 fn steady(size: Size) -> List<Temperature> { List.filled(size, Temperature(9000)) }
@@ -43,52 +58,67 @@ test "a tolerance is from 0 to 65,535" {
 test "the spike goes, and the noise and the open door stay" {
   log: List<Temperature> = [9000, 9004, 32000, 8998, 9003, 6500, 6504, 6497, 6501]
   expect repaired(log, 3, 100) == [9000, 9004, 9004, 8998, 9003, 6500, 6504, 6497, 6501]
+  expect listed(log, 3, 100) == [settled(2, 1, 2, 22_996)]
   expect repaired(log, 3, 0) == clean(log, 3)
 }
 
 test "a peak stays, and an error has to be more than the tolerance" {
   log: List<Temperature> = [12120, 12145, 12170, 12195, 12220, 12160, 12100, 12040]
   expect repaired(log, 5, 120) == log
+  expect listed(log, 5, 120) == []
   expect repaired(log, 5, 119) == [12120, 12145, 12170, 12195, 12220, 12160, 12100, 12160]
+  expect listed(log, 5, 119) == [unsettled(7, 1, 7, -120)]
 }
 
 test "a spike can be off both ways" {
   tied: List<Temperature> = [9000, 9000, 9000, 12000, 6000, 9000, 9000, 9000]
   expect repaired(tied, 5, 50) == steady(8)
+  expect listed(tied, 5, 50) == [settled(3, 2, 3, 3000)]
 
   lopsided: List<Temperature> = [9000, 9000, 9000, 12000, 5999, 9000, 9000]
   expect repaired(lopsided, 5, 50) == steady(7)
+  expect listed(lopsided, 5, 50) == [unsettled(3, 2, 4, -3001)]
 }
 
 test "an opened door is a spike only until the drop has lasted" {
   var log = steady(5)
   log.extend([6500, 6500])
   expect repaired(log, 5, 100) == steady(7)
+  expect listed(log, 5, 100) == [unsettled(5, 2, 5, -2500)]
 
   log.push(6500)
   expect repaired(log, 5, 100) == log
+  expect listed(log, 5, 100) == []
 }
 
 test "the largest error there can be is exact" {
   log = [coldest, coldest, hottest, coldest, coldest]
   expect repaired(log, 3, 65_534) == List.filled(5, coldest)
+  expect listed(log, 3, 65_534) == [settled(2, 1, 2, 65_535)]
   expect repaired(log, 3, 65_535) == log
+  expect listed(log, 3, 65_535) == []
 }
 
-test "a log that's shorter than the window can have a spike" {
+test "a log that's shorter than the window can have a spike, but not a settled one" {
   expect repaired([32000, 9000, 9000, 9000], 5, 100) == steady(4)
+  expect listed([32000, 9000, 9000, 9000], 5, 100) == [unsettled(0, 1, 0, 23_000)]
   expect repaired([32000, 9000, 9000, 9000, 9000], 5, 100) == steady(5)
+  expect listed([32000, 9000, 9000, 9000, 9000], 5, 100) == [settled(0, 1, 0, 23_000)]
 }
 
 test "a log of fewer than three readings is left alone" {
   expect repaired([], 5, 100) == []
+  expect listed([], 5, 100) == []
   expect repaired([9000, 32000], 5, 100) == [9000, 32000]
+  expect listed([9000, 32000], 5, 100) == []
 }
 
 test "two close spikes need a window that's large enough" {
   log: List<Temperature> = [9000, 9000, 0, 9000, 0, 9000, 9000]
   expect repaired(log, 5, 100) == steady(7)
+  expect listed(log, 5, 100) == [settled(2, 1, 2, -9000), unsettled(4, 1, 4, -9000)]
   expect repaired(log, 3, 100) == [9000, 9000, 9000, 0, 9000, 9000, 9000]
+  expect listed(log, 3, 100) == [settled(2, 3, 2, -9000)]
 }
 
 test "a whole firing has a dropout every 1,024 readings" {
@@ -98,6 +128,18 @@ test "a whole firing has a dropout every 1,024 readings" {
   fixed = repaired(log, 9, 50)
   for at, reading in log { expect (fixed[at] != reading) == (reading == 0) }
   expect log.count(reading => reading == 0) == 156
+
+  spikes = listed(log, 9, 50)
+  expect spikes.size == 39 and spikes.all(spike => spike.length == 4 and spike.is_settled)
+  expect spikes[0] == settled(1022, 4, 1023, -9004)
+  expect spikes[38] == settled(39_934, 4, 39_935, -9003)
+}
+
+// With a window of 3, each reading but the two at the ends is outvoted by its neighbors.
+test "a spike can be longer than 16 bits can count" {
+  var log = List.filled_by(70_000, at => if at % 2 == 0 { Temperature(9000) } else { 0 })
+  log[68_001] = -5
+  expect listed(log, 3, 100) == [unsettled(1, 69_998, 68_001, -9005)]
 }
 
 test "it agrees with sorting on any log" (
@@ -106,13 +148,57 @@ test "it agrees with sorting on any log" (
   tolerance: Tolerance,
 ) {
   expect repaired(log, window, tolerance).size == log.size
+  expect listed(log, window, tolerance).size <= log.size
 }
 
-test "it agrees with sorting however the vectors fall" (seed: u32, window: Window) {
+test "repairing changes just what the spikes cover, however the vectors fall" (
+  seed: u32,
+  window: Window,
+) {
   var rng = random.new(seed)
   log = noisy_log(edit rng, rng.below(300))
   tolerance = any_tolerance(edit rng)
+  spikes = listed(log, window, tolerance)
+  cleaned = clean(log, window)
   for at, reading in repaired(log, window, tolerance) {
+    is_covered = spikes.any(spike => spike.start <= at < spike.start + spike.length)
+    expect (reading != log[at]) == is_covered
+    if is_covered { expect reading == cleaned[at] }
     expect log[max(at - window + 1, 0)..min(at + window, log.size)].has(reading)
   }
+}
+
+test "a spike is found wherever it is" {
+  size = each(63, 64, 65, 140)
+  for at in 0..size {
+    var log = steady(size)
+    log[at] = 0
+    expect list_spikes(log, 3, 100)
+      == [Spike { start: at, length: 1, worst_at: at, error: -9000, is_settled: at < size - 2 }]
+  }
+}
+
+test "settled spikes stay as they are while a firing goes on" (seed: u32, window: Window) {
+  var rng = random.new(seed)
+  log = noisy_log(edit rng, 80)
+  tolerance = any_tolerance(edit rng)
+  for size in 0..log.size {
+    before = list_spikes(log[..size], window, tolerance).filter(spike => spike.is_settled)
+    expect list_spikes(log[..size + 1], window, tolerance).first_items(before.size) == before
+  }
+}
+
+test "a clean jump is neither listed nor repaired when the sensor wanders" (
+  seed: u32,
+  window: Window,
+) {
+  var rng = random.new(seed)
+  lasting = window / 2 + 1
+  moment = rng.between(lasting, 100 - lasting)
+  log = List.filled_by(
+    100,
+    at => Temperature((if at < moment { 9000 } else { 6500 }) + rng.below(11)),
+  )
+  expect listed(log, window, 10) == []
+  expect repaired(log, window, 10) == log
 }
