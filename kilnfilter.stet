@@ -8,7 +8,7 @@ pub module
 
 must not panic
 
-import ./model { is_cleaned, is_median }
+import ./model { is_cleaned, is_median, is_repaired }
 import ./plain
 import ./readings
 import ./sliding
@@ -86,6 +86,11 @@ pub fn clean_into(log: [Temperature], window: Window, edit cleaned: [Temperature
 // Returns the log with each wild reading replaced by its cleaned value, and all the others exactly
 // as they were logged.
 pub fn repair(log: [Temperature], window: Window, tolerance: Tolerance) -> List<Temperature> {
+  claim never panics
+  claim terminates
+  claim is_repaired(log, clean(log, window), tolerance, result)
+  claim same as plain.repair
+
   var repaired = clean(log, window)
   wild.restore_good(log, tolerance, edit repaired)
   repaired
@@ -100,6 +105,11 @@ pub fn repair_into(
   edit repaired: [Temperature],
 ) {
   require repaired.size == log.size
+
+  claim never panics
+  claim terminates
+  claim never allocates
+  claim repaired == plain.repair(log, window, tolerance)
 
   clean_into(log, window, edit repaired)
   wild.restore_good(log, tolerance, edit repaired)

@@ -1,6 +1,6 @@
-// What a cleaned log is, in terms of counting. The plain filter and the fast one are each proved to
-// give such a log, and there's only one. Nothing here is compiled.
-import ./readings { Temperature, Window }
+// What a cleaned log is, in terms of counting, and what a repaired one is. The plain filter and the
+// fast one are each proved to give such a log, and there's only one. Nothing here is compiled.
+import ./readings { Temperature, Tolerance, Window }
 
 // Each logged reading has been replaced by the median of its window.
 pub spec fn is_cleaned(log: [Temperature], window: Window, cleaned: [Temperature]) -> Bool {
@@ -84,5 +84,24 @@ proof fn colder_beside(readings: [Temperature], value: Temperature, limit: Int) 
 
   claim if limit > value {
     colder(readings, limit) >= readings.size - readings.count(reading => reading > value)
+  }
+}
+
+// How far the reading at that position is above its cleaned value.
+pub spec fn error_at(log: [Temperature], cleaned: [Temperature], at: Int) -> Int {
+  require 0 <= at < log.size, cleaned.size == log.size
+
+  Int(log[at]) - cleaned[at]
+}
+
+// Each wild reading has been replaced by its cleaned value, and no other has changed.
+pub spec fn is_repaired(
+  log: [Temperature],
+  cleaned: [Temperature],
+  tolerance: Tolerance,
+  repaired: [Temperature],
+) -> Bool {
+  cleaned.size == log.size and repaired.size == log.size and every at in 0..log.size {
+    repaired[at] == if error_at(log, cleaned, at).abs() > tolerance { cleaned[at] } else { log[at] }
   }
 }

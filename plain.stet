@@ -21,6 +21,8 @@ pub fn clean(log: [Temperature], window: Window) -> List<Temperature> {
 
 // Gives the same answer as `kilnfilter.repair`.
 pub fn repair(log: [Temperature], window: Window, tolerance: Tolerance) -> List<Temperature> {
+  claim model.is_repaired(log, clean(log, window), tolerance, result)
+
   cleaned = clean(log, window)
   List.filled_by(log.size, at => {
     if (Int(log[at]) - cleaned[at]).abs() > tolerance { cleaned[at] } else { log[at] }

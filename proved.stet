@@ -1,9 +1,9 @@
 // The filter's promises to a potter, proved of `clean`. They hold of `clean_into` and of the plain
 // version too, which are proved to give the same answers. This file is only here for its proofs,
 // and the package's users can't import it.
-import ./kilnfilter { clean }
+import ./kilnfilter { clean, repair }
 import ./model { window_span }
-import ./readings { Temperature, Window }
+import ./readings { Temperature, Tolerance, Window }
 
 // Readings that stay inside a band for more than half the window come out inside that band. So a
 // jump between two such bands is neither blurred nor moved, and a temperature that holds exactly
@@ -65,6 +65,22 @@ pub proof fn no_temperature_is_made_up(log: [Temperature], window: Window, at: S
 
   claim clean(log, window).size == log.size
   claim log[max(at - window + 1, 0)..min(at + window, log.size)].has(clean(log, window)[at])
+}
+
+// So is each repaired reading.
+pub proof fn repairing_makes_up_no_temperature(
+  log: [Temperature],
+  window: Window,
+  tolerance: Tolerance,
+  at: Size,
+) {
+  require at < log.size
+
+  spec repaired = repair(log, window, tolerance)
+  claim repaired.size == log.size
+  claim log[max(at - window + 1, 0)..min(at + window, log.size)].has(repaired[at])
+
+  no_temperature_is_made_up(log, window, at)
 }
 
 // Counts the readings in a band that fills `from..to` of a window, or that fills all the rest of

@@ -1,4 +1,5 @@
 // Compares a log with its cleaned version, on vector instructions, to tell which readings are wild.
+import ./model { is_repaired }
 import ./readings { Spike, Temperature, Tolerance, Window }
 
 // The search for a wild reading looks at this many at once.
@@ -8,7 +9,12 @@ const stride = 64
 pub simd fn restore_good(log: [Temperature], tolerance: Tolerance, edit cleaned: [Temperature]) {
   require cleaned.size == log.size
 
+  claim is_repaired(log, old cleaned, tolerance, cleaned)
+
   for at, reading in log {
+    invariant is_repaired(log[..at], (old cleaned)[..at], tolerance, cleaned[..at])
+    invariant every i in at..log.size { cleaned[i] == (old cleaned)[i] }
+
     cleaned[at] = if is_wild(reading, cleaned[at], tolerance) { cleaned[at] } else { reading }
   }
 }
@@ -87,5 +93,7 @@ inline fn spike_from(
 
 // An error takes 17 bits, but its size fits in 16 without a sign, which keeps the lanes narrow.
 inline fn is_wild(reading: Temperature, cleaned: Temperature, tolerance: Tolerance) -> Bool {
+  claim result == ((Int(reading) - cleaned).abs() > tolerance)
+
   u16.wrap(max(reading, cleaned) -% min(reading, cleaned)) > u16(tolerance)
 }
