@@ -8,7 +8,7 @@ pub module
 
 must not panic
 
-import ./model { is_cleaned, is_median, is_repaired }
+import ./model { are_spikes, is_cleaned, is_median, is_repaired }
 import ./plain
 import ./readings
 import ./sliding
@@ -120,6 +120,20 @@ pub fn repair_into(
 // A spike is settled once the log has a whole window of readings, and more than half a window of
 // them follow the spike. Until then, it may be the start of a real jump.
 pub fn list_spikes(log: [Temperature], window: Window, tolerance: Tolerance) -> List<Spike> {
+  claim never panics
+  claim terminates
+  claim are_spikes(log, clean(log, window), window, tolerance, result)
+  claim same as plain.list_spikes by {
+    model.only_one_list(
+      log,
+      clean(log, window),
+      window,
+      tolerance,
+      result,
+      plain.list_spikes(log, window, tolerance),
+    )
+  }
+
   wild.spikes(log, clean(log, window), window, tolerance)
 }
 

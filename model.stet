@@ -1,6 +1,7 @@
-// What a cleaned log is, in terms of counting, and what a repaired one is. The plain filter and the
-// fast one are each proved to give such a log, and there's only one. Nothing here is compiled.
-import ./readings { Temperature, Tolerance, Window }
+// What a cleaned log is, in terms of counting, and what a repaired log and a list of spikes are.
+// The plain filter and the fast one are each proved to give such an answer, and there's only one.
+// Nothing here is compiled.
+import ./readings { Spike, Temperature, Tolerance, Window }
 
 // Each logged reading has been replaced by the median of its window.
 pub spec fn is_cleaned(log: [Temperature], window: Window, cleaned: [Temperature]) -> Bool {
@@ -103,5 +104,110 @@ pub spec fn is_repaired(
 ) -> Bool {
   cleaned.size == log.size and repaired.size == log.size and every at in 0..log.size {
     repaired[at] == if error_at(log, cleaned, at).abs() > tolerance { cleaned[at] } else { log[at] }
+  }
+}
+
+// The list has every spike of the log, earliest first, and nothing else.
+pub spec fn are_spikes(
+  log: [Temperature],
+  cleaned: [Temperature],
+  window: Window,
+  tolerance: Tolerance,
+  spikes: [Spike],
+) -> Bool {
+  are_first_spikes(log, cleaned, window, tolerance, spikes)
+    and are_good(log, cleaned, tolerance, end_of_first(spikes, spikes.size), log.size)
+}
+
+// Each of them is a spike, with only good readings between it and the one before.
+pub spec fn are_first_spikes(
+  log: [Temperature],
+  cleaned: [Temperature],
+  window: Window,
+  tolerance: Tolerance,
+  spikes: [Spike],
+) -> Bool {
+  every k in 0..spikes.size {
+    is_spike(log, cleaned, window, tolerance, spikes[k])
+      and are_good(log, cleaned, tolerance, end_of_first(spikes, k), spikes[k].start)
+  }
+}
+
+// The position just after the first `count` spikes.
+pub spec fn end_of_first(spikes: [Spike], count: Int) -> Int {
+  require 0 <= count <= spikes.size
+
+  if count == 0 { 0 } else { spikes[count - 1].start + spikes[count - 1].length }
+}
+
+// No reading from `start` up to `end` is wild.
+pub spec fn are_good(
+  log: [Temperature],
+  cleaned: [Temperature],
+  tolerance: Tolerance,
+  start: Int,
+  end: Int,
+) -> Bool {
+  0 <= start <= end <= log.size == cleaned.size
+    and every at in start..end { error_at(log, cleaned, at).abs() <= tolerance }
+}
+
+// It's a run of wild readings that goes on as far as it can, and all its details are right.
+pub spec fn is_spike(
+  log: [Temperature],
+  cleaned: [Temperature],
+  window: Window,
+  tolerance: Tolerance,
+  spike: Spike,
+) -> Bool {
+  end = spike.start + spike.length
+  spike.start <= spike.worst_at < end <= log.size == cleaned.size
+    and every at in spike.start..end {
+      tolerance < error_at(log, cleaned, at).abs() <= spike.error.abs()
+    }
+    and (end == log.size or error_at(log, cleaned, end).abs() <= tolerance)
+    and spike.error == error_at(log, cleaned, spike.worst_at)
+    and every at in spike.start..spike.worst_at {
+      error_at(log, cleaned, at).abs() < spike.error.abs()
+    }
+    and spike.is_settled == (log.size >= window and 2 * (log.size - end) > window)
+}
+
+pub proof fn only_one_list(
+  log: [Temperature],
+  cleaned: [Temperature],
+  window: Window,
+  tolerance: Tolerance,
+  a: [Spike],
+  b: [Spike],
+) {
+  require are_spikes(log, cleaned, window, tolerance, a),
+    are_spikes(log, cleaned, window, tolerance, b)
+
+  claim a == b
+
+  first_spikes_agree(log, cleaned, window, tolerance, a, b, min(a.size, b.size))
+}
+
+proof fn first_spikes_agree(
+  log: [Temperature],
+  cleaned: [Temperature],
+  window: Window,
+  tolerance: Tolerance,
+  a: [Spike],
+  b: [Spike],
+  count: Int,
+) {
+  require are_spikes(log, cleaned, window, tolerance, a),
+    are_spikes(log, cleaned, window, tolerance, b)
+  require 0 <= count <= min(a.size, b.size)
+
+  claim every k in 0..count { a[k] == b[k] }
+
+  if count > 0 {
+    first_spikes_agree(log, cleaned, window, tolerance, a, b, count - 1)
+    prove a[count - 1].start == b[count - 1].start
+    prove a[count - 1].length == b[count - 1].length
+    prove a[count - 1].worst_at == b[count - 1].worst_at
   }
 }

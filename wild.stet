@@ -1,5 +1,8 @@
 // Compares a log with its cleaned version, on vector instructions, to tell which readings are wild.
-import ./model { is_repaired }
+import masks
+import ./model {
+  are_first_spikes, are_good, are_spikes, end_of_first, error_at, is_repaired, is_spike,
+}
 import ./readings { Spike, Temperature, Tolerance, Window }
 
 // The search for a wild reading looks at this many at once.
@@ -28,8 +31,14 @@ pub simd fn spikes(
 ) -> List<Spike> {
   require cleaned.size == log.size
 
+  claim are_spikes(log, cleaned, window, tolerance, result)
+
   var found = List<Spike>(), from: Size = 0
   while next_wild(log, cleaned, tolerance, from) is some(start) {
+    invariant from == end_of_first(found, found.size), from <= log.size
+    invariant are_first_spikes(log, cleaned, window, tolerance, found)
+    decreases log.size - from
+
     spike = spike_from(log, cleaned, window, tolerance, start)
     found.push(spike)
     from = start + spike.length
@@ -47,22 +56,23 @@ inline fn next_wild(
 ) -> Size? {
   require cleaned.size == log.size, from <= log.size
 
+  claim are_good(log, cleaned, tolerance, from, result else log.size)
+  claim if result is some(start) {
+    start < log.size and error_at(log, cleaned, start).abs() > tolerance
+  }
+
   var at = from
   while at + stride <= log.size {
-    var bits: u64 = 0
-    for lane in 0..stride {
-      bits |= if is_wild(log[at + lane], cleaned[at + lane], tolerance) {
-        u64(1) << lane
-      } else {
-        0
-      }
-    }
+    invariant are_good(log, cleaned, tolerance, from, at)
 
-    if bits != 0 { return at + bits.trailing_zeros() }
+    bits = masks.bitmask_x64(lane => is_wild(log[at + lane], cleaned[at + lane], tolerance))
+    if bits != 0 { return at + masks.first_set_bit(bits) }
     at += stride
   }
 
   for i in at..log.size {
+    invariant are_good(log, cleaned, tolerance, from, i)
+
     if is_wild(log[i], cleaned[i], tolerance) { return i }
   }
 
@@ -78,9 +88,16 @@ inline fn spike_from(
   start: Size,
 ) -> Spike {
   require cleaned.size == log.size, start < log.size
+  proved require error_at(log, cleaned, start).abs() > tolerance
+
+  claim result.start == start, is_spike(log, cleaned, window, tolerance, result)
 
   var end = start + 1, worst_at = start, worst = Int(log[start]) - cleaned[start]
   while end < log.size and is_wild(log[end], cleaned[end], tolerance) {
+    invariant start <= worst_at < end <= log.size, worst == error_at(log, cleaned, worst_at)
+    invariant every at in start..end { tolerance < error_at(log, cleaned, at).abs() <= worst.abs() }
+    invariant every at in start..worst_at { error_at(log, cleaned, at).abs() < worst.abs() }
+
     error = Int(log[end]) - cleaned[end]
     if error.abs() > worst.abs() { (worst_at, worst) = (end, error) }
     end += 1
