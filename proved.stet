@@ -1,9 +1,9 @@
-// The filter's promises to a potter, proved of `clean`. They hold of `clean_into` and of the plain
-// version too, which are proved to give the same answers. This file is only here for its proofs,
-// and the package's users can't import it.
-import ./kilnfilter { clean, repair }
+// The filter's promises to a potter, proved of `clean`, `repair` and `list_spikes`. They hold of
+// the `_into` forms and of the plain versions too, which are proved to give the same answers. This
+// file is only here for its proofs, and the package's users can't import it.
+import ./kilnfilter { clean, list_spikes, repair }
 import ./model { window_span }
-import ./readings { Temperature, Tolerance, Window }
+import ./readings { Spike, Temperature, Tolerance, Window }
 
 // Readings that stay inside a band for more than half the window come out inside that band. So a
 // jump between two such bands is neither blurred nor moved, and a temperature that holds exactly
@@ -81,6 +81,183 @@ pub proof fn repairing_makes_up_no_temperature(
   claim log[max(at - window + 1, 0)..min(at + window, log.size)].has(repaired[at])
 
   no_temperature_is_made_up(log, window, at)
+}
+
+// Repairing changes exactly the readings that the list's spikes cover, each to its cleaned value.
+pub proof fn repairing_changes_what_is_listed(
+  log: [Temperature],
+  window: Window,
+  tolerance: Tolerance,
+  at: Size,
+) {
+  require at < log.size
+
+  spec spikes = list_spikes(log, window, tolerance)
+  spec repaired = repair(log, window, tolerance)
+  claim (repaired[at] != log[at]) == covers(spikes, at)
+  claim if covers(spikes, at) { repaired[at] == clean(log, window)[at] }
+
+  wild_readings_are_covered(log, clean(log, window), window, tolerance, spikes, spikes.size, at)
+}
+
+// However a log goes on, a settled spike keeps its place in the list and all of its details. The
+// spikes before it are settled too.
+pub proof fn settled_spike_stays(
+  log: [Temperature],
+  longer: [Temperature],
+  window: Window,
+  tolerance: Tolerance,
+  k: Size,
+) {
+  require log.size <= longer.size, longer[..log.size] == log
+
+  spec spikes = list_spikes(log, window, tolerance)
+  spec later = list_spikes(longer, window, tolerance)
+  claim if k < spikes.size and spikes[k].is_settled {
+    k < later.size and every i in 0..=k { spikes[i].is_settled and later[i] == spikes[i] }
+  }
+
+  if k < spikes.size and spikes[k].is_settled {
+    if k > 0 { settled_spike_stays(log, longer, window, tolerance, k - 1) }
+
+    // Every window up to that of the good reading after the spike is already whole.
+    prove every at in 0..=spikes[k].start + spikes[k].length {
+      clean(longer, window)[at] == clean(log, window)[at]
+    } by {
+      cleaned_reading_stays(log, longer, window, at)
+    }
+
+    next_spike_stays(
+      log,
+      clean(log, window),
+      longer,
+      clean(longer, window),
+      window,
+      tolerance,
+      spikes,
+      later,
+      k,
+    )
+  }
+}
+
+// Readings that stay for more than half the window inside a band that's no wider than the tolerance
+// are neither listed nor repaired. So nor is any reading on either side of a jump between two such
+// bands.
+pub proof fn lasting_temperature_is_no_spike(
+  log: [Temperature],
+  window: Window,
+  tolerance: Tolerance,
+  held: Band,
+  run: Span,
+  at: Size,
+) {
+  require run.has(at), run.end <= log.size, 2 * (run.end - run.start) > window
+  require every i in run.start..run.end { held.has(log[i]) }
+  require held.high - held.low <= tolerance
+
+  claim not covers(list_spikes(log, window, tolerance), at)
+  claim repair(log, window, tolerance)[at] == log[at]
+
+  lasting_temperature_stays(log, window, held, run, at)
+  repairing_changes_what_is_listed(log, window, tolerance, at)
+}
+
+// On a stretch like that of `short_spike_disappears`, a reading that's more than the tolerance
+// outside the band is never missed. And no good reading is blamed for a spike beside it.
+pub proof fn short_spike_is_caught(
+  log: [Temperature],
+  window: Window,
+  tolerance: Tolerance,
+  steady: Band,
+  stretch: Span,
+  spike: Span,
+  at: Size,
+) {
+  require stretch.has(at), stretch.end <= log.size
+  require stretch.end - stretch.start >= min(window, log.size)
+  require 2 * (spike.end - spike.start) < min(window, log.size)
+  require every i in stretch.start..stretch.end { spike.has(i) or steady.has(log[i]) }
+  require stretch.start == 0 or at - window / 2 >= stretch.start
+  require stretch.end == log.size or at + window / 2 < stretch.end
+
+  spec is_listed = covers(list_spikes(log, window, tolerance), at)
+  claim if log[at] < steady.low - tolerance or log[at] > steady.high + tolerance {
+    is_listed and steady.has(repair(log, window, tolerance)[at])
+  }
+
+  claim if steady.has(log[at]) and steady.high - steady.low <= tolerance { not is_listed }
+
+  short_spike_disappears(log, window, steady, stretch, spike, at)
+  repairing_changes_what_is_listed(log, window, tolerance, at)
+}
+
+// Whether that position is in one of the spikes.
+pub spec fn covers(spikes: [Spike], at: Int) -> Bool {
+  any k in 0..spikes.size { spikes[k].start <= at < spikes[k].start + spikes[k].length }
+}
+
+// The first `count` spikes cover every wild reading up to where the last of them ends.
+proof fn wild_readings_are_covered(
+  log: [Temperature],
+  cleaned: [Temperature],
+  window: Window,
+  tolerance: Tolerance,
+  spikes: [Spike],
+  count: Int,
+  at: Size,
+) {
+  require model.are_spikes(log, cleaned, window, tolerance, spikes), 0 <= count <= spikes.size
+
+  claim if at < model.end_of_first(spikes, count)
+      and model.error_at(log, cleaned, at).abs() > tolerance {
+    covers(spikes, at)
+  }
+
+  if count > 0 {
+    wild_readings_are_covered(log, cleaned, window, tolerance, spikes, count - 1, at)
+  }
+}
+
+// Later readings don't change a cleaned one whose window is already whole.
+proof fn cleaned_reading_stays(log: [Temperature], longer: [Temperature], window: Window, at: Int) {
+  require window <= log.size <= longer.size, longer[..log.size] == log
+  require 0 <= at, at + window / 2 < log.size
+
+  claim clean(longer, window)[at] == clean(log, window)[at]
+
+  prove model.window_at(longer, window, at) == model.window_at(log, window, at)
+}
+
+// A settled spike only depends on where the one before it ends, and on the errors up to its own
+// end.
+proof fn next_spike_stays(
+  log: [Temperature],
+  cleaned: [Temperature],
+  longer: [Temperature],
+  recleaned: [Temperature],
+  window: Window,
+  tolerance: Tolerance,
+  spikes: [Spike],
+  later: [Spike],
+  k: Size,
+) {
+  require model.are_spikes(log, cleaned, window, tolerance, spikes)
+  require model.are_spikes(longer, recleaned, window, tolerance, later)
+  require log.size <= longer.size, k < spikes.size, k <= later.size, spikes[k].is_settled
+  require model.end_of_first(later, k) == model.end_of_first(spikes, k)
+  require every at in 0..=spikes[k].start + spikes[k].length {
+    longer[at] == log[at] and recleaned[at] == cleaned[at]
+  }
+
+  claim k < later.size and later[k] == spikes[k]
+
+  prove model.is_spike(longer, recleaned, window, tolerance, spikes[k])
+  prove model.are_good(longer, recleaned, tolerance, model.end_of_first(later, k), spikes[k].start)
+  prove k < later.size
+  prove later[k].start == spikes[k].start
+  prove later[k].length == spikes[k].length
+  prove later[k].worst_at == spikes[k].worst_at
 }
 
 // Counts the readings in a band that fills `from..to` of a window, or that fills all the rest of
