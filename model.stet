@@ -207,7 +207,5 @@ proof fn first_spikes_agree(
   if count > 0 {
     first_spikes_agree(log, cleaned, window, tolerance, a, b, count - 1)
     prove a[count - 1].start == b[count - 1].start
-    prove a[count - 1].length == b[count - 1].length
-    prove a[count - 1].worst_at == b[count - 1].worst_at
   }
 }

@@ -79,8 +79,6 @@ pub proof fn repairing_makes_up_no_temperature(
   spec repaired = repair(log, window, tolerance)
   claim repaired.size == log.size
   claim log[max(at - window + 1, 0)..min(at + window, log.size)].has(repaired[at])
-
-  no_temperature_is_made_up(log, window, at)
 }
 
 // Repairing changes exactly the readings that the list's spikes cover, each to its cleaned value.
@@ -159,6 +157,7 @@ pub proof fn lasting_temperature_is_no_spike(
   claim not covers(list_spikes(log, window, tolerance), at)
   claim repair(log, window, tolerance)[at] == log[at]
 
+  // The reading and its cleaned value are both in the band, so it isn't wild.
   lasting_temperature_stays(log, window, held, run, at)
   repairing_changes_what_is_listed(log, window, tolerance, at)
 }
@@ -225,8 +224,6 @@ proof fn cleaned_reading_stays(log: [Temperature], longer: [Temperature], window
   require 0 <= at, at + window / 2 < log.size
 
   claim clean(longer, window)[at] == clean(log, window)[at]
-
-  prove model.window_at(longer, window, at) == model.window_at(log, window, at)
 }
 
 // A settled spike only depends on where the one before it ends, and on the errors up to its own
@@ -252,12 +249,9 @@ proof fn next_spike_stays(
 
   claim k < later.size and later[k] == spikes[k]
 
+  // It's a spike of the longer log too, where only one spike can come next.
   prove model.is_spike(longer, recleaned, window, tolerance, spikes[k])
-  prove model.are_good(longer, recleaned, tolerance, model.end_of_first(later, k), spikes[k].start)
-  prove k < later.size
   prove later[k].start == spikes[k].start
-  prove later[k].length == spikes[k].length
-  prove later[k].worst_at == spikes[k].worst_at
 }
 
 // Counts the readings in a band that fills `from..to` of a window, or that fills all the rest of

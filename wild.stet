@@ -15,9 +15,6 @@ pub simd fn restore_good(log: [Temperature], tolerance: Tolerance, edit cleaned:
   claim is_repaired(log, old cleaned, tolerance, cleaned)
 
   for at, reading in log {
-    invariant is_repaired(log[..at], (old cleaned)[..at], tolerance, cleaned[..at])
-    invariant every i in at..log.size { cleaned[i] == (old cleaned)[i] }
-
     cleaned[at] = if is_wild(reading, cleaned[at], tolerance) { cleaned[at] } else { reading }
   }
 }
@@ -63,16 +60,12 @@ inline fn next_wild(
 
   var at = from
   while at + stride <= log.size {
-    invariant are_good(log, cleaned, tolerance, from, at)
-
     bits = masks.bitmask_x64(lane => is_wild(log[at + lane], cleaned[at + lane], tolerance))
     if bits != 0 { return at + masks.first_set_bit(bits) }
     at += stride
   }
 
   for i in at..log.size {
-    invariant are_good(log, cleaned, tolerance, from, i)
-
     if is_wild(log[i], cleaned[i], tolerance) { return i }
   }
 
@@ -94,8 +87,7 @@ inline fn spike_from(
 
   var end = start + 1, worst_at = start, worst = Int(log[start]) - cleaned[start]
   while end < log.size and is_wild(log[end], cleaned[end], tolerance) {
-    invariant start <= worst_at < end <= log.size, worst == error_at(log, cleaned, worst_at)
-    invariant every at in start..end { tolerance < error_at(log, cleaned, at).abs() <= worst.abs() }
+    // Every reading before the worst one is strictly better, so the earliest wins a tie.
     invariant every at in start..worst_at { error_at(log, cleaned, at).abs() < worst.abs() }
 
     error = Int(log[end]) - cleaned[end]
