@@ -1,5 +1,5 @@
 # kilnfilter
-A Stet package that removes electrical spikes from a kiln's temperature log, and keeps real jumps, such as the drop when the door is opened. It replaces each reading with the median of a short window around it. A fixed network of minimums and maximums finds the medians of 64 windows at once, on vector instructions.
+A Stet package that removes electrical spikes from a kiln's temperature log, and keeps real jumps, such as the drop when the door is opened. It replaces each reading with the median of a short window around it. It can also list the spikes, and repair only those. A fixed network of minimums and maximums finds the medians of 64 windows at once, on vector instructions.
 
 Add it to your program with `stet add DIR pottery/kilnfilter`, where DIR is this folder. Your program's first release then takes about half a minute longer, while Stet proves parts of the package again.
 
@@ -17,10 +17,51 @@ fn main() {
 |-|-|
 | `clean(log, window)` | Returns the cleaned log, with one reading for each that went in. |
 | `clean_into(log, window, edit cleaned)` | The same, into a slice of yours, which has to be exactly as long as the log. |
+| `repair(log, window, tolerance)` | Returns the log with each wild reading replaced by its cleaned value, and the rest as logged. |
+| `repair_into(log, window, tolerance, edit repaired)` | The same, into a slice of yours, which has to be exactly as long as the log. |
+| `list_spikes(log, window, tolerance)` | Returns a `Spike` for each unbroken run of wild readings, earliest first. |
 | `Temperature` | An i16 in tenths of a degree, Celsius or Fahrenheit, from -3276.8 to 3276.7. |
 | `Window` | 3, 5, 7 or 9 readings. `Window.of(n)` checks a number from outside. |
+| `Tolerance` | From 0 to 65,535 tenths of a degree. `Tolerance.of(n)` checks a number from outside. |
 
 To see a chart of a log before and after: `stet build demo/main.stet -o tmp/demo && tmp/demo`.
+
+## Repairing and listing spikes
+Cleaning rewrites most readings of a noisy log, and shaves its peak. Repairing keeps the good readings. A reading's *error* is the reading minus its cleaned value, and it's *wild* if that error, up or down, is more than the tolerance.
+
+```stet
+import pottery/kilnfilter { Temperature }
+
+fn main() {
+  // A noisy sensor, a spike to 3200 degrees, and then the drop from an open door.
+  log: List<Temperature> = [9000, 9004, 32000, 8998, 9003, 6500, 6504, 6497, 6501]
+
+  // With a window of 3 and a tolerance of 10 degrees, only the spike changes.
+  Console.print("{kilnfilter.repair(log, 3, 100)}")
+  // [9000, 9004, 9004, 8998, 9003, 6500, 6504, 6497, 6501]
+
+  for spike in kilnfilter.list_spikes(log, 3, 100) {
+    // A spike that isn't settled may yet turn out to be the door.
+    if spike.is_settled {
+      Console.print("Check the thermocouple: reading {spike.worst_at} is off by {spike.error}")
+    }
+  }
+  // Check the thermocouple: reading 2 is off by 22996
+}
+```
+
+| A `Spike` has | Which is |
+|-|-|
+| `start`, `length` | The position of its first reading, counted from 0, and how many readings it has. They can be off in either direction. |
+| `worst_at`, `error` | The position of the reading whose error is largest in size (the earliest, on a tie), and that error, with its sign. |
+| `is_settled` | Whether the log has at least a whole window of readings, and more than half a window of them follow the spike's last. |
+
+**During a firing, only warn of settled spikes.** Those stay as they are, however the log goes on. Later readings may change any other, or show that it began a real jump.
+
+## Choosing a tolerance
+Pick one that's above the sensor's noise, and above what the kiln really moves in half a window. The two can add up, so leave a margin. A sensor that wanders over 1 degree, in a kiln that moves 1 degree in half a window, does well with 50, which is 5 degrees. Too low a tolerance lists good readings, and at 0 repairing is just cleaning. Too high a one lets small spikes through.
+
+Repairing and listing go by cleaning, so they share the limits below. A good reading that cleaning gets wrong, as it can between a spike and a jump, may be listed and replaced. A thermocouple that sticks at a wrong value for more than half a window looks like a real jump, and isn't listed.
 
 ## Choosing a window
 Pick the smallest one that removes your spikes. The filter tells a spike from a real change only by its length.
@@ -49,6 +90,18 @@ Spikes that fall in the same window count together. A spike within half a window
 
 Just copying the archive takes about 2 ms there, so the filter mostly waits for memory, and can take twice as long when other programs crowd the cache. It uses one thread, since one log is too little work to gain from more. `clean` allocates only its result, and `clean_into` allocates nothing.
 
+Repairing and listing clean the log, and then go over it once more. These times are from bench/spikes.stet, with AVX-512. The archive has a spike every 200 readings or so, and the tolerance is 50.
+
+| Window | 3 | 5 | 7 | 9 |
+|-|-|-|-|-|
+| `clean`, in the same run | 1.8 ms | 1.9 ms | 2.1 ms | 2.7 ms |
+| `repair` | 3.2 ms | 3.3 ms | 3.5 ms | 4.4 ms |
+| `repair_into` | 3.2 ms | 3.2 ms | 3.4 ms | 4.2 ms |
+| `list_spikes` | 3.5 ms | 4.4 ms | 5.5 ms | 7.7 ms |
+| `list_spikes`, if most readings are wild | 140 ms | 100 ms | 90 ms | 90 ms |
+
+Repairing takes the same time however many readings are wild. `repair` allocates only its result, and `repair_into` nothing. `list_spikes` also holds a cleaned copy of the log while it runs.
+
 ## What's proved, and what's only tested
 These are **proved of `clean` and `clean_into`**, for every window and every log, however long:
 - They give exactly the answer of plain.stet, which sorts each window and takes the middle value.
@@ -57,13 +110,22 @@ These are **proved of `clean` and `clean_into`**, for every window and every log
 - If a stretch of at least a window stays inside some band of temperatures, apart from one spike that's shorter than half the window, it comes out inside that band. So on a perfectly steady stretch, the spike leaves no trace. That covers each reading for which the stretch goes on for half a window each way, or as far as the log's end. If the log is shorter than the window, the stretch has to be all of it, and the spike shorter than half of it.
 - They always finish, and never panic, given a slice of the right length and enough memory.
 
-The claims are in kilnfilter.stet and proved.stet. To follow the proof, start at model.stet, which says what a cleaned log is by counting, and shows that there's only one. Both versions are proved to give it. For the fast one, each network finds a median (network.stet), neighboring windows share the right readings (twins.stet and proofs/twins.stet), each median lands in its place (sliding.stet), and the parts of a log join up (kilnfilter.stet).
+These are **proved of `repair`, `repair_into` and `list_spikes`**, for every window, tolerance and log:
+- They give exactly the answers of plain.stet, which works them out by sorting.
+- There's one repaired reading for each logged one, and it's a temperature that was logged less than a window away.
+- Repairing changes exactly the readings that the listed spikes cover, each to its cleaned value.
+- However a log goes on, its settled spikes stay the first in the list, alike in every detail.
+- Readings that stay for more than half the window inside a band that's no wider than the tolerance are neither listed nor changed. So a clean jump between two such bands is left alone.
+- On a stretch with one short spike, as above, a reading that's more than the tolerance outside the band is listed, and repaired to inside the band. If the band is no wider than the tolerance, no reading inside it is listed.
+- They always finish, and never panic, given a slice of the right length and enough memory.
 
-**Checked by the compiler,** in this project but not again in yours: `clean_into` never allocates.
+The claims are in kilnfilter.stet and proved.stet. To follow the proof, start at model.stet, which says what a cleaned log is by counting, and shows that there's only one. Both versions are proved to give it. For the fast one, each network finds a median (network.stet), neighboring windows share the right readings (twins.stet and proofs/twins.stet), each median lands in its place (sliding.stet), and the parts of a log join up (kilnfilter.stet). model.stet also says what a repaired log and a list of spikes are, and wild.stet is proved to give those.
 
-**Checked at run time:** `clean_into` panics if its slice isn't as long as the log. A test tries slices that are too short and too long.
+**Checked by the compiler,** in this project but not again in yours: `clean_into` and `repair_into` never allocate.
+
+**Checked at run time:** `clean_into` and `repair_into` panic if the slice isn't as long as the log. Tests try slices that are too short and too long.
 
 **Only tested:**
-- The machine code. The proofs are about the source, with and without AVX-512, and rely on Stet's compiler and standard library. So test/archive.sh compares optimized builds, with and without AVX-512, against sorting. It tries each window on the whole archive, on every length up to 3,200, around each power of two up to a million, and on one log of 31 million readings, which is a year at a reading a second. It only covers the processor that runs it, so it skips the version for x86-64 without AVX2 wherever there's AVX2. It doesn't try JavaScript or Wasm, and hasn't been run on arm64.
-- That the plain version picks the windows that this page describes. Its tests have answers that were worked out by hand.
-- Speed, and the use of vector instructions. That script fails if a pass over the archive takes more than two seconds, or unless both calls are 30 times as fast as sorting, which takes vectors. The times in the table, and the memory that `clean` uses, were only measured.
+- The machine code. The proofs are about the source, with and without AVX-512, and rely on Stet's compiler and standard library. So test/archive.sh compares optimized builds, with and without AVX-512, against sorting. It tries each window on the whole archive, on every length up to 3,200, around each power of two up to a million, and on one log of 31 million readings, which is a year at a reading a second. test/spikes.sh does the same for repairing and listing, with each window on the archive and on every length up to 600, and with one window on a year's log. They only cover the processor that runs them, so they skip the version for x86-64 without AVX2 wherever there's AVX2. They don't try JavaScript or Wasm, and haven't been run on arm64.
+- That the plain version picks the windows and the spikes that this page describes. plain.tests and tests/spikes.tests have answers that were worked out by hand.
+- Speed, and the use of vector instructions. test/archive.sh fails if cleaning the archive takes more than two seconds, or unless both forms of cleaning are 30 times as fast as sorting, which takes vectors. test/spikes.sh fails if repairing or listing takes over six times as long as cleaning, or over three seconds where most readings are wild. The times in the tables were only measured, and nothing checks how much memory the calls that allocate use.

@@ -1,5 +1,6 @@
 // Removes electrical spikes from a kiln's temperature log, and keeps its real jumps, by replacing
-// each reading with the median of a short window around it.
+// each reading with the median of a short window around it. It can also list the spikes, and repair
+// only those.
 //
 //     kilnfilter.clean([9000, 9000, 32000, 9000, 9000, 6500, 6500, 6500], 3)
 //     // [9000, 9000, 9000, 9000, 9000, 6500, 6500, 6500]
