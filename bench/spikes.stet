@@ -31,7 +31,7 @@ fn measure(
 ) -> List<F64> {
   var buffer = List.filled(archive.map(log => log.size).max() else 0, Temperature(0))
   logs = timing.inputs(List.filled_by(archive.size, i => i))
-  report = timing.run(timing.Options { time_per_case: 200ms, rounds: 20 }, (edit bench) => {
+  report = timing.run(timing.Options { time_per_case: 100ms, rounds: 100 }, (edit bench) => {
     bench.time("clean", logs, i => kilnfilter.clean(archive[i], window))
     bench.time("repair", logs, i => kilnfilter.repair(archive[i], window, tolerance))
     bench.time("repair_into", logs, i => {
