@@ -90,15 +90,15 @@ Spikes that fall in the same window count together. A spike within half a window
 
 Just copying the archive takes about 2 ms there, so the filter mostly waits for memory, and can take twice as long when other programs crowd the cache. It uses one thread, since one log is too little work to gain from more. `clean` allocates only its result, and `clean_into` allocates nothing.
 
-Repairing and listing clean the log, and then go over it once more. These times are from bench/spikes.stet, with AVX-512. The archive has a spike every 200 readings or so, and the tolerance is 50.
+Repairing and listing clean the log, and then go over it once more. These times are from bench/spikes.stet, with AVX-512, which adds up each log's best time. The archive has a spike every 200 readings or so, and the tolerance is 50.
 
 | Window | 3 | 5 | 7 | 9 |
 |-|-|-|-|-|
-| `clean`, in the same run | 1.8 ms | 1.9 ms | 2.1 ms | 2.7 ms |
-| `repair` | 3.2 ms | 3.3 ms | 3.5 ms | 4.4 ms |
-| `repair_into` | 3.2 ms | 3.2 ms | 3.4 ms | 4.2 ms |
-| `list_spikes` | 3.5 ms | 4.4 ms | 5.5 ms | 7.7 ms |
-| `list_spikes`, if most readings are wild | 140 ms | 100 ms | 90 ms | 90 ms |
+| `clean`, in the same run | 1.5 ms | 1.5 ms | 1.9 ms | 2.2 ms |
+| `repair` | 2.9 ms | 2.9 ms | 3.2 ms | 3.5 ms |
+| `repair_into` | 2.8 ms | 2.8 ms | 3.2 ms | 3.4 ms |
+| `list_spikes` | 3.2 ms | 4.1 ms | 5.2 ms | 6.4 ms |
+| `list_spikes`, if most readings are wild | 130 ms | 100 ms | 80 ms | 70 ms |
 
 Repairing takes the same time however many readings are wild. `repair` allocates only its result, and `repair_into` nothing. `list_spikes` also holds a cleaned copy of the log while it runs.
 

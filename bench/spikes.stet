@@ -2,7 +2,6 @@
 // It exits with 1 if any answer differs from the plain version's, or if a call is too slow.
 import kilnfilter { Temperature, Tolerance, Window }
 import random
-import extra/timing
 import ../plain
 import ./made_up
 
@@ -13,45 +12,73 @@ const usual_tolerance = 50
 
 // Where spikes are rare, a call may take a few times as long as cleaning does. Listing takes two or
 // three times as long, and about nine if its search doesn't run on vectors.
-const most_slowdown = 6.0
+const most_slowdown = 6
 
 // Where most readings are wild, the archive has to take no more than seconds.
-const time_limit_ms = 3000.0
+const time_limit = 3s
 
 // The longest log that's tried, at a reading a second.
 const year = 365 * 86_400
 
-// Prints and returns the milliseconds that each call takes over the archive, starting with `clean`.
-// It goes by the best of many short rounds, since on a busy machine some still go undisturbed.
+type Call = clean | repair | repair_into | list_spikes
+
+// Returns a little of the call's answer, so that the work can't be dropped.
+fn Call.run(
+  self,
+  log: [Temperature],
+  window: Window,
+  tolerance: Tolerance,
+  edit buffer: [Temperature],
+) -> Int {
+  match self {
+    :clean => kilnfilter.clean(log, window)[0]
+    :repair => kilnfilter.repair(log, window, tolerance)[0]
+    :repair_into => {
+      kilnfilter.repair_into(log, window, tolerance, edit buffer[..log.size])
+      buffer[0]
+    }
+    :list_spikes => kilnfilter.list_spikes(log, window, tolerance).size
+  }
+}
+
+// Prints and returns the time that each call takes over the archive. It adds up each log's best
+// time, since on a busy machine some of those short runs still go undisturbed.
 fn measure(
   title: Str,
   archive: [List<Temperature>],
   window: Window,
   tolerance: Tolerance,
-) -> List<F64> {
+  passes: Size,
+) -> List<Duration> {
   var buffer = List.filled(archive.map(log => log.size).max() else 0, Temperature(0))
-  logs = timing.inputs(List.filled_by(archive.size, i => i))
-  report = timing.run(timing.Options { time_per_case: 100ms, rounds: 100 }, (edit bench) => {
-    bench.time("clean", logs, i => kilnfilter.clean(archive[i], window))
-    bench.time("repair", logs, i => kilnfilter.repair(archive[i], window, tolerance))
-    bench.time("repair_into", logs, i => {
-      kilnfilter.repair_into(archive[i], window, tolerance, edit buffer[..archive[i].size])
-      buffer[0]
-    })
+  var best = Call.all.map(_ => List.filled(archive.size, time_limit)), checksum = 0
+  for _ in 0..passes {
+    for i, call in Call.all {
+      for at, log in archive {
+        start = Clock.monotonic()
+        checksum += call.run(log, window, tolerance, edit buffer)
+        best[i][at] = min(best[i][at], Clock.monotonic() - start)
+      }
+    }
+  }
 
-    bench.time("list_spikes", logs, i => kilnfilter.list_spikes(archive[i], window, tolerance))
-  })
-
-  times = report.cases.map(case => case.best() * F64(archive.size) / 1e6)
-  shown = List.filled_by(times.size, i => "{report.cases[i].name} {times[i].to_fixed(1)} ms")
-  Console.print("  {title}: {shown.join(", ")}")
+  times = best.map(each_log => total(each_log))
+  shown = Call.all.map(call => "{call.name} {times[Int(call)].micros()} us")
+  Console.print("  {title}: {shown.join(", ")} (checksum {checksum})")
   times
 }
 
+fn total(times: [Duration]) -> Duration {
+  var sum = 0s
+  for time in times { sum += time }
+  sum
+}
+
 fn is_fast(archive: [List<Temperature>], wild: [List<Temperature>], window: Window) -> Bool {
-  rare = measure("rare spikes", archive, window, usual_tolerance)
-  common = measure("mostly wild", wild, window, 0)
-  rare.all(time => time <= rare[0] * most_slowdown) and common.all(time => time <= time_limit_ms)
+  rare = measure("rare spikes", archive, window, usual_tolerance, passes: 20)
+  common = measure("mostly wild", wild, window, 0, passes: 2)
+  rare.all(time => time <= rare[Int(Call.clean)] * most_slowdown)
+    and common.all(time => time <= time_limit)
 }
 
 fn agrees(log: [Temperature], window: Window, tolerance: Tolerance) -> Bool {
