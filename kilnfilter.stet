@@ -27,6 +27,13 @@ pub type Window = readings.Window
 // 65,535 tenths of a degree. For a number from outside, `Tolerance.of(n)` returns none if it isn't.
 pub type Tolerance = readings.Tolerance
 
+// Lets the tolerance grow with a firing's peak. It's from 0 to 1,000 thousandths, so 10 is 1%. For
+// a number from outside, `Share.of(n)` returns none if it isn't.
+//
+// A reading's tolerance is then the given one or that share of the peak, rounded down, whichever is
+// more. The peak is the highest cleaned value so far, up to and including that reading's own.
+pub type Share = readings.Share
+
 // A whole unbroken run of wild readings: its `start` and `length`, the position `worst_at` and the
 // `error` of its worst reading, and whether it `is_settled`, so that no later reading can change
 // it.
@@ -86,14 +93,19 @@ pub fn clean_into(log: [Temperature], window: Window, edit cleaned: [Temperature
 
 // Returns the log with each wild reading replaced by its cleaned value, and all the others exactly
 // as they were logged.
-pub fn repair(log: [Temperature], window: Window, tolerance: Tolerance) -> List<Temperature> {
+pub fn repair(
+  log: [Temperature],
+  window: Window,
+  tolerance: Tolerance,
+  share: Share = 0,
+) -> List<Temperature> {
   claim never panics
   claim terminates
-  claim is_repaired(log, clean(log, window), tolerance, result)
-  claim same as plain.repair
+  claim is_repaired(log, clean(log, window), tolerance, share, result)
+  claim result == plain.repair(log, window, tolerance, share)
 
   var repaired = clean(log, window)
-  wild.restore_good(log, tolerance, edit repaired)
+  wild.restore_good(log, tolerance, share, edit repaired)
   repaired
 }
 
@@ -104,16 +116,17 @@ pub fn repair_into(
   window: Window,
   tolerance: Tolerance,
   edit repaired: [Temperature],
+  share: Share = 0,
 ) {
   require repaired.size == log.size
 
   claim never panics
   claim terminates
   claim never allocates
-  claim repaired == plain.repair(log, window, tolerance)
+  claim repaired == plain.repair(log, window, tolerance, share)
 
   clean_into(log, window, edit repaired)
-  wild.restore_good(log, tolerance, edit repaired)
+  wild.restore_good(log, tolerance, share, edit repaired)
 }
 
 // Returns the log's spikes, earliest first. They cover just the readings that `repair` changes.

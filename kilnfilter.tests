@@ -132,12 +132,13 @@ fn is_refused(
   window: Window,
   length: Size,
   repair_by: Tolerance? = none,
+  share: Share = 0,
 ) -> Bool {
   sim.allow_panics(1)
   tasks.isolated(() => {
     var buffer = List.filled(length, Temperature(-77))
     if repair_by is some(tolerance) {
-      repair_into(log, window, tolerance, edit buffer)
+      repair_into(log, window, tolerance, edit buffer, share)
     } else {
       clean_into(log, window, edit buffer)
     }
@@ -159,5 +160,6 @@ test "repair_into refuses a slice of the wrong length, and only that" {
   window = each(windows)
   size = each(0, 1, 2, 9, 100, long_log)
   length = each(0, max(size - 1, 0), size, size + 1, 2 * size)
-  expect is_refused(List.filled(size, Temperature(9000)), window, length, 100) == (length != size)
+  log = List.filled(size, Temperature(9000))
+  expect is_refused(log, window, length, 100, share: each(0, 10)) == (length != size)
 }

@@ -1,7 +1,7 @@
 // What a cleaned log is, in terms of counting, and what a repaired log and a list of spikes are.
 // The plain filter and the fast one are each proved to give such an answer, and there's only one.
 // Nothing here is compiled.
-import ./readings { Spike, Temperature, Tolerance, Window }
+import ./readings { Share, Spike, Temperature, Tolerance, Window }
 
 // Each logged reading has been replaced by the median of its window.
 pub spec fn is_cleaned(log: [Temperature], window: Window, cleaned: [Temperature]) -> Bool {
@@ -95,15 +95,51 @@ pub spec fn error_at(log: [Temperature], cleaned: [Temperature], at: Int) -> Int
   Int(log[at]) - cleaned[at]
 }
 
+// The highest cleaned value up to that position, and including it.
+pub spec fn peak_at(cleaned: [Temperature], at: Int) -> Temperature {
+  require 0 <= at < cleaned.size
+
+  claim every i in 0..=at { cleaned[i] <= result }
+  claim any i in 0..=at { cleaned[i] == result }
+
+  if at == 0 { cleaned[0] } else { max(peak_at(cleaned, at - 1), cleaned[at]) }
+}
+
+// The tolerance that applies to the reading at that position.
+pub spec fn tolerance_at(
+  cleaned: [Temperature],
+  tolerance: Tolerance,
+  share: Share,
+  at: Int,
+) -> Int {
+  require 0 <= at < cleaned.size
+
+  peak = peak_at(cleaned, at)
+  if peak <= 0 { tolerance } else { max(tolerance, share * peak / 1000) }
+}
+
+pub spec fn is_wild(
+  log: [Temperature],
+  cleaned: [Temperature],
+  tolerance: Tolerance,
+  share: Share,
+  at: Int,
+) -> Bool {
+  require 0 <= at < log.size, cleaned.size == log.size
+
+  error_at(log, cleaned, at).abs() > tolerance_at(cleaned, tolerance, share, at)
+}
+
 // Each wild reading has been replaced by its cleaned value, and no other has changed.
 pub spec fn is_repaired(
   log: [Temperature],
   cleaned: [Temperature],
   tolerance: Tolerance,
+  share: Share,
   repaired: [Temperature],
 ) -> Bool {
   cleaned.size == log.size and repaired.size == log.size and every at in 0..log.size {
-    repaired[at] == if error_at(log, cleaned, at).abs() > tolerance { cleaned[at] } else { log[at] }
+    repaired[at] == if is_wild(log, cleaned, tolerance, share, at) { cleaned[at] } else { log[at] }
   }
 }
 

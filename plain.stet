@@ -10,6 +10,7 @@ import ./readings { Temperature }
 
 pub type Window = readings.Window
 pub type Tolerance = readings.Tolerance
+pub type Share = readings.Share
 pub type Spike = readings.Spike
 
 // Gives the same answer as `kilnfilter.clean`, for checking and timing that against.
@@ -20,12 +21,18 @@ pub fn clean(log: [Temperature], window: Window) -> List<Temperature> {
 }
 
 // Gives the same answer as `kilnfilter.repair`.
-pub fn repair(log: [Temperature], window: Window, tolerance: Tolerance) -> List<Temperature> {
-  claim model.is_repaired(log, clean(log, window), tolerance, result)
+pub fn repair(
+  log: [Temperature],
+  window: Window,
+  tolerance: Tolerance,
+  share: Share = 0,
+) -> List<Temperature> {
+  claim model.is_repaired(log, clean(log, window), tolerance, share, result)
 
   cleaned = clean(log, window)
+  allowed = tolerances(cleaned, tolerance, share)
   List.filled_by(log.size, at => {
-    if (Int(log[at]) - cleaned[at]).abs() > tolerance { cleaned[at] } else { log[at] }
+    if (Int(log[at]) - cleaned[at]).abs() > allowed[at] { cleaned[at] } else { log[at] }
   })
 }
 
@@ -65,6 +72,18 @@ pub fn list_spikes(log: [Temperature], window: Window, tolerance: Tolerance) -> 
   }
 
   spikes
+}
+
+// The tolerance that applies to each reading, by the highest cleaned value up to and including it.
+internal fn tolerances(cleaned: [Temperature], tolerance: Tolerance, share: Share) -> List<Int> {
+  claim result.size == cleaned.size
+  claim every at in 0..cleaned.size {
+    result[at] == model.tolerance_at(cleaned, tolerance, share, at)
+  }
+
+  var peaks = List<Temperature>()
+  for value in cleaned { peaks.push(max(peaks.last() else value, value)) }
+  peaks.map(peak => if peak <= 0 { tolerance } else { max(tolerance, share * peak / 1000) })
 }
 
 // The window is centered on `at`, unless it has to slide inward to stay inside the log. A log

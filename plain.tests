@@ -20,6 +20,12 @@ test "each reading becomes the middle value of its window" {
   expect clean([4, 9, 1, 7, 3, 8, 2], 7) == [4, 4, 4, 4, 4, 4, 4]
 }
 
+test "the tolerance grows with the peak so far, and never falls again" {
+  expect tolerances([-9000, 0, 2000, 6099, 12000, 3000], 50, 10) == [50, 50, 50, 60, 120, 120]
+  expect tolerances([-9000, -1, 1, 32_767], 0, 1000) == [0, 0, 1, 32_767]
+  expect tolerances([], 50, 10) == []
+}
+
 test "a short log gets the largest odd window that fits" {
   expect clean([], 9) == []
   expect clean([5], 9) == [5]

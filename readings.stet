@@ -10,6 +10,9 @@ pub type Window = Int where 3 <= it <= 9 and it % 2 == 1
 // How far a reading may be from its cleaned value without being wild, in tenths of a degree.
 pub type Tolerance = Int where 0 <= it <= 65_535
 
+// A part of the firing's peak, in thousandths.
+pub type Share = Int where 0 <= it <= 1000
+
 // A whole unbroken run of wild readings. Positions count from 0.
 pub data Spike {
   start: Size,

@@ -3,19 +3,58 @@ import masks
 import ./model {
   are_first_spikes, are_good, are_spikes, end_of_first, error_at, is_repaired, is_spike,
 }
-import ./readings { Spike, Temperature, Tolerance, Window }
+import ./readings { Share, Spike, Temperature, Tolerance, Window }
 
 // The search for a wild reading looks at this many at once.
 const stride = 64
 
 // Turns a cleaned log into a repaired one, by putting back each logged reading that isn't wild.
-pub simd fn restore_good(log: [Temperature], tolerance: Tolerance, edit cleaned: [Temperature]) {
+pub fn restore_good(
+  log: [Temperature],
+  tolerance: Tolerance,
+  share: Share,
+  edit cleaned: [Temperature],
+) {
   require cleaned.size == log.size
 
-  claim is_repaired(log, old cleaned, tolerance, cleaned)
+  claim is_repaired(log, old cleaned, tolerance, share, cleaned)
+
+  if share == 0 {
+    restore_within(log, tolerance, edit cleaned)
+  } else {
+    restore_by_peak(log, tolerance, share, edit cleaned)
+  }
+}
+
+// With no share, one tolerance serves the whole log.
+simd fn restore_within(log: [Temperature], tolerance: Tolerance, edit cleaned: [Temperature]) {
+  require cleaned.size == log.size
+
+  claim is_repaired(log, old cleaned, tolerance, 0, cleaned)
 
   for at, reading in log {
     cleaned[at] = if is_wild(reading, cleaned[at], tolerance) { cleaned[at] } else { reading }
+  }
+}
+
+// Each reading is judged by the peak so far, so that a later climb can't undo a settled spike. That
+// makes each depend on the one before, so this loop doesn't run on vectors.
+fn restore_by_peak(
+  log: [Temperature],
+  tolerance: Tolerance,
+  share: Share,
+  edit cleaned: [Temperature],
+) {
+  require cleaned.size == log.size
+
+  claim is_repaired(log, old cleaned, tolerance, share, cleaned)
+
+  // A peak below zero adds nothing to the tolerance, just as one of zero doesn't.
+  var peak: Temperature = 0
+  for at, reading in log {
+    peak = max(peak, cleaned[at])
+    allowed = max(tolerance, share * peak / 1000)
+    cleaned[at] = if is_wild(reading, cleaned[at], allowed) { cleaned[at] } else { reading }
   }
 }
 

@@ -1,5 +1,7 @@
 // Tests repairing and listing, as a program that imports the package sees them.
-import kilnfilter { Spike, Temperature, Tolerance, Window, clean, list_spikes, repair, repair_into }
+import kilnfilter {
+  Share, Spike, Temperature, Tolerance, Window, clean, list_spikes, repair, repair_into,
+}
 import random
 import ../plain
 
@@ -7,12 +9,17 @@ const coldest = Temperature.min_value()
 const hottest = Temperature.max_value()
 
 // Returns the repaired log, once both forms of repairing and the plain version agree on it.
-fn repaired(log: [Temperature], window: Window, tolerance: Tolerance) -> List<Temperature> {
-  expected = plain.repair(log, window, tolerance)
-  expect repair(log, window, tolerance) == expected
+fn repaired(
+  log: [Temperature],
+  window: Window,
+  tolerance: Tolerance,
+  share: Share = 0,
+) -> List<Temperature> {
+  expected = plain.repair(log, window, tolerance, share)
+  expect repair(log, window, tolerance, share) == expected
 
   var buffer = List.filled(log.size + 2, Temperature(-77))
-  repair_into(log, window, tolerance, edit buffer[1..log.size + 1])
+  repair_into(log, window, tolerance, edit buffer[1..log.size + 1], share)
   expect buffer == [Temperature(-77)] + expected + [Temperature(-77)]
   expected
 }
@@ -32,7 +39,7 @@ fn unsettled(start: Size, length: Size, worst_at: Size, error: Int) -> Spike {
   Spike { start, length, worst_at, error, is_settled: false }
 }
 
-fn steady(size: Size) -> List<Temperature> { List.filled(size, Temperature(9000)) }
+fn steady(size: Size, held: Temperature = 9000) -> List<Temperature> { List.filled(size, held) }
 
 // A sensor that wanders by up to 10, with a chance of any temperature at all in each reading.
 fn noisy_log(edit rng: random.Rng, size: Size) -> List<Temperature> {
@@ -53,6 +60,11 @@ fn any_tolerance(edit rng: random.Rng) -> Tolerance {
 test "a tolerance is from 0 to 65,535" {
   expect Tolerance.of(0) == 0 and Tolerance.of(65_535) == 65_535
   expect Tolerance.of(each(-1, 65_536)) is none
+}
+
+test "a share is from 0 to 1,000" {
+  expect Share.of(0) == 0 and Share.of(1000) == 1000
+  expect Share.of(each(-1, 1001)) is none
 }
 
 test "the spike goes, and the noise and the open door stay" {
@@ -125,7 +137,8 @@ test "a whole firing has a dropout every 1,024 readings" {
   var log = List.filled_by(40_000, at => Temperature(9000 + at % 7))
   for start in 1022..log.size by 1024 { log[start..start + 4].fill(0) }
 
-  fixed = repaired(log, 9, 50)
+  (tolerance, share): (Tolerance, Share) = each((50, 0), (0, 10))
+  fixed = repaired(log, 9, tolerance, share)
   for at, reading in log { expect (fixed[at] != reading) == (reading == 0) }
   expect log.count(reading => reading == 0) == 156
 
@@ -133,6 +146,62 @@ test "a whole firing has a dropout every 1,024 readings" {
   expect spikes.size == 39 and spikes.all(spike => spike.length == 4 and spike.is_settled)
   expect spikes[0] == settled(1022, 4, 1023, -9004)
   expect spikes[38] == settled(39_934, 4, 39_935, -9003)
+}
+
+test "a share raises the tolerance, and a spike doesn't raise the peak" {
+  log: List<Temperature> = [
+    12000, 12000, 32000, 12000, 12000, 12120, 12000, 12000, 12121, 12000, 12000,
+  ]
+  expect repaired(log, 3, 50, share: 10)
+    == steady(5, 12000) + [Temperature(12120)] + steady(5, 12000)
+  expect repaired(log, 3, 50, share: 0) == steady(11, 12000)
+}
+
+test "on a cooler firing, the larger of the share and the tolerance applies" {
+  low: List<Temperature> = [6000, 6000, 6100, 6000, 6000]
+  expect repaired(low, 3, 50, share: 10) == steady(5, 6000)
+
+  lower: List<Temperature> = [2000, 2000, 2050, 2000, 2000, 2051, 2000, 2000]
+  expect repaired(lower, 3, 50, share: 10) == [2000, 2000, 2050, 2000, 2000, 2000, 2000, 2000]
+}
+
+test "the share of the peak is rounded down" {
+  log: List<Temperature> = [12225, 12225, 12140, 12225, 12225, 12139, 12225, 12225]
+  expect repaired(log, 3, 0, share: 7) == [12225, 12225, 12140, 12225, 12225, 12225, 12225, 12225]
+}
+
+test "the peak still counts once the kiln has cooled" {
+  log: List<Temperature> = [
+    6000, 6000, 0, 6000, 6000, 6000, 12000, 12000, 12000, 6000, 6000, 6000, 6100, 6000, 6000, 5879,
+    6000, 6000,
+  ]
+  var expected = copy log
+  expected[2] = 6000
+  expected[15] = 6000
+  expect repaired(log, 5, 50, share: 10) == expected
+}
+
+test "a peak counts from the reading that reaches it, and not before" {
+  before: List<Temperature> = [6000, 6000, 5900, 12000, 12000]
+  expect repaired(before, 3, 50, share: 10) == [6000, 6000, 6000, 12000, 12000]
+
+  reaching: List<Temperature> = [6000, 6000, 12100, 12000, 12000]
+  expect repaired(reaching, 3, 50, share: 10) == reaching
+}
+
+test "the largest share works below zero and at the hottest peak" {
+  frozen: List<Temperature> = [-200, -200, -190, -200, -200, -189, -200, -200]
+  expect repaired(frozen, 3, 10, share: 1000) == [-200, -200, -190, -200, -200, -200, -200, -200]
+
+  hot = [hottest, hottest, 0, hottest, hottest, -1, hottest, hottest]
+  expect repaired(hot, 3, 10, share: 1000)
+    == [hottest, hottest, 0, hottest, hottest, hottest, hottest, hottest]
+}
+
+test "a share works on a log that's shorter than the window" {
+  log: List<Temperature> = each([], [9000, 32000], [9090, 9000, 9000, 9000])
+  expect repaired(log, 5, 50, share: 10) == log
+  expect repaired([9091, 9000, 9000, 9000], 5, 50, share: 10) == steady(4)
 }
 
 // With a window of 3, each reading but the two at the ends is outvoted by its neighbors.
@@ -149,6 +218,15 @@ test "it agrees with sorting on any log" (
 ) {
   expect repaired(log, window, tolerance).size == log.size
   expect listed(log, window, tolerance).size <= log.size
+}
+
+test "with a share, it agrees with sorting on any log" (
+  log: List<Temperature>,
+  window: Window,
+  tolerance: Tolerance,
+  share: Share,
+) {
+  expect repaired(log, window, tolerance, share).size == log.size
 }
 
 test "repairing changes just what the spikes cover, however the vectors fall" (
