@@ -133,22 +133,33 @@ pub fn repair_into(
 //
 // A spike is settled once the log has a whole window of readings, and more than half a window of
 // them follow the spike. Until then, it may be the start of a real jump.
-pub fn list_spikes(log: [Temperature], window: Window, tolerance: Tolerance) -> List<Spike> {
+pub fn list_spikes(
+  log: [Temperature],
+  window: Window,
+  tolerance: Tolerance,
+  share: Share = 0,
+) -> List<Spike> {
   claim never panics
   claim terminates
-  claim are_spikes(log, clean(log, window), window, tolerance, result)
-  claim same as plain.list_spikes by {
+  claim are_spikes(log, clean(log, window), window, tolerance, share, result)
+  claim result == plain.list_spikes(log, window, tolerance, share) by {
     model.only_one_list(
       log,
       clean(log, window),
       window,
       tolerance,
+      share,
       result,
-      plain.list_spikes(log, window, tolerance),
+      plain.list_spikes(log, window, tolerance, share),
     )
   }
 
-  wild.spikes(log, clean(log, window), window, tolerance)
+  if share == 0 {
+    return wild.spikes(log, clean(log, window), window, tolerance)
+  }
+
+  // A repaired log differs from the logged one just at the wild readings, and by their errors.
+  wild.spikes(log, repair(log, window, tolerance, share), window, 0)
 }
 
 fn clean_with<size>(log: [Temperature], edit cleaned: [Temperature]) {

@@ -149,10 +149,11 @@ pub spec fn are_spikes(
   cleaned: [Temperature],
   window: Window,
   tolerance: Tolerance,
+  share: Share,
   spikes: [Spike],
 ) -> Bool {
-  are_first_spikes(log, cleaned, window, tolerance, spikes)
-    and are_good(log, cleaned, tolerance, end_of_first(spikes, spikes.size), log.size)
+  are_first_spikes(log, cleaned, window, tolerance, share, spikes)
+    and are_good(log, cleaned, tolerance, share, end_of_first(spikes, spikes.size), log.size)
 }
 
 // Each of them is a spike, with only good readings between it and the one before.
@@ -161,11 +162,12 @@ pub spec fn are_first_spikes(
   cleaned: [Temperature],
   window: Window,
   tolerance: Tolerance,
+  share: Share,
   spikes: [Spike],
 ) -> Bool {
   every k in 0..spikes.size {
-    is_spike(log, cleaned, window, tolerance, spikes[k])
-      and are_good(log, cleaned, tolerance, end_of_first(spikes, k), spikes[k].start)
+    is_spike(log, cleaned, window, tolerance, share, spikes[k])
+      and are_good(log, cleaned, tolerance, share, end_of_first(spikes, k), spikes[k].start)
   }
 }
 
@@ -181,11 +183,12 @@ pub spec fn are_good(
   log: [Temperature],
   cleaned: [Temperature],
   tolerance: Tolerance,
+  share: Share,
   start: Int,
   end: Int,
 ) -> Bool {
   0 <= start <= end <= log.size == cleaned.size
-    and every at in start..end { error_at(log, cleaned, at).abs() <= tolerance }
+    and every at in start..end { not is_wild(log, cleaned, tolerance, share, at) }
 }
 
 // It's a run of wild readings that goes on as far as it can, and all its details are right.
@@ -194,14 +197,16 @@ pub spec fn is_spike(
   cleaned: [Temperature],
   window: Window,
   tolerance: Tolerance,
+  share: Share,
   spike: Spike,
 ) -> Bool {
   end = spike.start + spike.length
   spike.start <= spike.worst_at < end <= log.size == cleaned.size
     and every at in spike.start..end {
-      tolerance < error_at(log, cleaned, at).abs() <= spike.error.abs()
+      is_wild(log, cleaned, tolerance, share, at)
+        and error_at(log, cleaned, at).abs() <= spike.error.abs()
     }
-    and (end == log.size or error_at(log, cleaned, end).abs() <= tolerance)
+    and (end == log.size or not is_wild(log, cleaned, tolerance, share, end))
     and spike.error == error_at(log, cleaned, spike.worst_at)
     and every at in spike.start..spike.worst_at {
       error_at(log, cleaned, at).abs() < spike.error.abs()
@@ -214,15 +219,16 @@ pub proof fn only_one_list(
   cleaned: [Temperature],
   window: Window,
   tolerance: Tolerance,
+  share: Share,
   a: [Spike],
   b: [Spike],
 ) {
-  require are_spikes(log, cleaned, window, tolerance, a),
-    are_spikes(log, cleaned, window, tolerance, b)
+  require are_spikes(log, cleaned, window, tolerance, share, a),
+    are_spikes(log, cleaned, window, tolerance, share, b)
 
   claim a == b
 
-  first_spikes_agree(log, cleaned, window, tolerance, a, b, min(a.size, b.size))
+  first_spikes_agree(log, cleaned, window, tolerance, share, a, b, min(a.size, b.size))
 }
 
 proof fn first_spikes_agree(
@@ -230,18 +236,19 @@ proof fn first_spikes_agree(
   cleaned: [Temperature],
   window: Window,
   tolerance: Tolerance,
+  share: Share,
   a: [Spike],
   b: [Spike],
   count: Int,
 ) {
-  require are_spikes(log, cleaned, window, tolerance, a),
-    are_spikes(log, cleaned, window, tolerance, b)
+  require are_spikes(log, cleaned, window, tolerance, share, a),
+    are_spikes(log, cleaned, window, tolerance, share, b)
   require 0 <= count <= min(a.size, b.size)
 
   claim every k in 0..count { a[k] == b[k] }
 
   if count > 0 {
-    first_spikes_agree(log, cleaned, window, tolerance, a, b, count - 1)
+    first_spikes_agree(log, cleaned, window, tolerance, share, a, b, count - 1)
     prove a[count - 1].start == b[count - 1].start
   }
 }

@@ -37,26 +37,33 @@ pub fn repair(
 }
 
 // Gives the same answer as `kilnfilter.list_spikes`.
-pub fn list_spikes(log: [Temperature], window: Window, tolerance: Tolerance) -> List<Spike> {
-  claim model.are_spikes(log, clean(log, window), window, tolerance, result)
+pub fn list_spikes(
+  log: [Temperature],
+  window: Window,
+  tolerance: Tolerance,
+  share: Share = 0,
+) -> List<Spike> {
+  claim model.are_spikes(log, clean(log, window), window, tolerance, share, result)
 
   cleaned = clean(log, window)
+  allowed = tolerances(cleaned, tolerance, share)
   errors = List.filled_by(log.size, at => Int(log[at]) - cleaned[at])
 
   // Each good reading, and the log's end, closes any run of wild ones that's just before it.
   var spikes = List<Spike>(), start: Size = 0
   for end in 0..=log.size {
-    invariant start <= end, model.are_first_spikes(log, cleaned, window, tolerance, spikes)
+    invariant start <= end, model.are_first_spikes(log, cleaned, window, tolerance, share, spikes)
     invariant model.are_good(
       log,
       cleaned,
       tolerance,
+      share,
       model.end_of_first(spikes, spikes.size),
       min(start, log.size),
     )
-    invariant every at in start..end { at < log.size and errors[at].abs() > tolerance }
+    invariant every at in start..end { at < log.size and errors[at].abs() > allowed[at] }
 
-    if end < log.size and errors[end].abs() > tolerance { continue }
+    if end < log.size and errors[end].abs() > allowed[end] { continue }
 
     if errors[start..end].find_max_by(error => error.abs()) is some(worst) {
       spikes.push(Spike {

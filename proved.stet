@@ -3,7 +3,7 @@
 // file is only here for its proofs, and the package's users can't import it.
 import ./kilnfilter { clean, list_spikes, repair }
 import ./model { window_span }
-import ./readings { Spike, Temperature, Tolerance, Window }
+import ./readings { Share, Spike, Temperature, Tolerance, Window }
 
 // Readings that stay inside a band for more than half the window come out inside that band. So a
 // jump between two such bands is neither blurred nor moved, and a temperature that holds exactly
@@ -72,11 +72,12 @@ pub proof fn repairing_makes_up_no_temperature(
   log: [Temperature],
   window: Window,
   tolerance: Tolerance,
+  share: Share,
   at: Size,
 ) {
   require at < log.size
 
-  spec repaired = repair(log, window, tolerance)
+  spec repaired = repair(log, window, tolerance, share)
   claim repaired.size == log.size
   claim log[max(at - window + 1, 0)..min(at + window, log.size)].has(repaired[at])
 }
@@ -86,16 +87,26 @@ pub proof fn repairing_changes_what_is_listed(
   log: [Temperature],
   window: Window,
   tolerance: Tolerance,
+  share: Share,
   at: Size,
 ) {
   require at < log.size
 
-  spec spikes = list_spikes(log, window, tolerance)
-  spec repaired = repair(log, window, tolerance)
+  spec spikes = list_spikes(log, window, tolerance, share)
+  spec repaired = repair(log, window, tolerance, share)
   claim (repaired[at] != log[at]) == covers(spikes, at)
   claim if covers(spikes, at) { repaired[at] == clean(log, window)[at] }
 
-  wild_readings_are_covered(log, clean(log, window), window, tolerance, spikes, spikes.size, at)
+  wild_readings_are_covered(
+    log,
+    clean(log, window),
+    window,
+    tolerance,
+    share,
+    spikes,
+    spikes.size,
+    at,
+  )
 }
 
 // However a log goes on, a settled spike keeps its place in the list and all of its details. The
@@ -105,18 +116,21 @@ pub proof fn settled_spike_stays(
   longer: [Temperature],
   window: Window,
   tolerance: Tolerance,
+  share: Share,
   k: Size,
 ) {
   require log.size <= longer.size, longer[..log.size] == log
 
-  spec spikes = list_spikes(log, window, tolerance)
-  spec later = list_spikes(longer, window, tolerance)
+  spec spikes = list_spikes(log, window, tolerance, share)
+  spec later = list_spikes(longer, window, tolerance, share)
   claim if k < spikes.size and spikes[k].is_settled {
     k < later.size and every i in 0..=k { spikes[i].is_settled and later[i] == spikes[i] }
   }
 
   if k < spikes.size and spikes[k].is_settled {
-    if k > 0 { settled_spike_stays(log, longer, window, tolerance, k - 1) }
+    if k > 0 {
+      settled_spike_stays(log, longer, window, tolerance, share, k - 1)
+    }
 
     // Every window up to that of the good reading after the spike is already whole.
     prove every at in 0..=spikes[k].start + spikes[k].length {
@@ -132,6 +146,7 @@ pub proof fn settled_spike_stays(
       clean(longer, window),
       window,
       tolerance,
+      share,
       spikes,
       later,
       k,
@@ -146,6 +161,7 @@ pub proof fn lasting_temperature_is_no_spike(
   log: [Temperature],
   window: Window,
   tolerance: Tolerance,
+  share: Share,
   held: Band,
   run: Span,
   at: Size,
@@ -154,20 +170,22 @@ pub proof fn lasting_temperature_is_no_spike(
   require every i in run.start..run.end { held.has(log[i]) }
   require held.high - held.low <= tolerance
 
-  claim not covers(list_spikes(log, window, tolerance), at)
-  claim repair(log, window, tolerance)[at] == log[at]
+  claim not covers(list_spikes(log, window, tolerance, share), at)
+  claim repair(log, window, tolerance, share)[at] == log[at]
 
   // The reading and its cleaned value are both in the band, so it isn't wild.
   lasting_temperature_stays(log, window, held, run, at)
-  repairing_changes_what_is_listed(log, window, tolerance, at)
+  repairing_changes_what_is_listed(log, window, tolerance, share, at)
 }
 
-// On a stretch like that of `short_spike_disappears`, a reading that's more than the tolerance
-// outside the band is never missed. And no good reading is blamed for a spike beside it.
+// On a stretch like that of `short_spike_disappears`, a reading that's further outside the band
+// than the tolerance that applies to it is never missed. And no good reading is blamed for a spike
+// beside it.
 pub proof fn short_spike_is_caught(
   log: [Temperature],
   window: Window,
   tolerance: Tolerance,
+  share: Share,
   steady: Band,
   stretch: Span,
   spike: Span,
@@ -180,15 +198,16 @@ pub proof fn short_spike_is_caught(
   require stretch.start == 0 or at - window / 2 >= stretch.start
   require stretch.end == log.size or at + window / 2 < stretch.end
 
-  spec is_listed = covers(list_spikes(log, window, tolerance), at)
-  claim if log[at] < steady.low - tolerance or log[at] > steady.high + tolerance {
-    is_listed and steady.has(repair(log, window, tolerance)[at])
+  spec is_listed = covers(list_spikes(log, window, tolerance, share), at)
+  spec allowed = model.tolerance_at(clean(log, window), tolerance, share, at)
+  claim if log[at] < steady.low - allowed or log[at] > steady.high + allowed {
+    is_listed and steady.has(repair(log, window, tolerance, share)[at])
   }
 
-  claim if steady.has(log[at]) and steady.high - steady.low <= tolerance { not is_listed }
+  claim if steady.has(log[at]) and steady.high - steady.low <= allowed { not is_listed }
 
   short_spike_disappears(log, window, steady, stretch, spike, at)
-  repairing_changes_what_is_listed(log, window, tolerance, at)
+  repairing_changes_what_is_listed(log, window, tolerance, share, at)
 }
 
 // Whether that position is in one of the spikes.
@@ -202,19 +221,21 @@ proof fn wild_readings_are_covered(
   cleaned: [Temperature],
   window: Window,
   tolerance: Tolerance,
+  share: Share,
   spikes: [Spike],
   count: Int,
   at: Size,
 ) {
-  require model.are_spikes(log, cleaned, window, tolerance, spikes), 0 <= count <= spikes.size
+  require model.are_spikes(log, cleaned, window, tolerance, share, spikes),
+    0 <= count <= spikes.size
 
   claim if at < model.end_of_first(spikes, count)
-      and model.error_at(log, cleaned, at).abs() > tolerance {
+      and model.is_wild(log, cleaned, tolerance, share, at) {
     covers(spikes, at)
   }
 
   if count > 0 {
-    wild_readings_are_covered(log, cleaned, window, tolerance, spikes, count - 1, at)
+    wild_readings_are_covered(log, cleaned, window, tolerance, share, spikes, count - 1, at)
   }
 }
 
@@ -235,12 +256,13 @@ proof fn next_spike_stays(
   recleaned: [Temperature],
   window: Window,
   tolerance: Tolerance,
+  share: Share,
   spikes: [Spike],
   later: [Spike],
   k: Size,
 ) {
-  require model.are_spikes(log, cleaned, window, tolerance, spikes)
-  require model.are_spikes(longer, recleaned, window, tolerance, later)
+  require model.are_spikes(log, cleaned, window, tolerance, share, spikes)
+  require model.are_spikes(longer, recleaned, window, tolerance, share, later)
   require log.size <= longer.size, k < spikes.size, k <= later.size, spikes[k].is_settled
   require model.end_of_first(later, k) == model.end_of_first(spikes, k)
   require every at in 0..=spikes[k].start + spikes[k].length {
@@ -250,7 +272,7 @@ proof fn next_spike_stays(
   claim k < later.size and later[k] == spikes[k]
 
   // It's a spike of the longer log too, where only one spike can come next.
-  prove model.is_spike(longer, recleaned, window, tolerance, spikes[k])
+  prove model.is_spike(longer, recleaned, window, tolerance, share, spikes[k])
   prove later[k].start == spikes[k].start
 }
 

@@ -58,7 +58,7 @@ fn restore_by_peak(
   }
 }
 
-// Lists the runs of wild readings, given what cleaning with that window gave.
+// Lists the runs of wild readings, given what cleaning with that window gave. It takes no share.
 pub simd fn spikes(
   log: [Temperature],
   cleaned: [Temperature],
@@ -67,12 +67,12 @@ pub simd fn spikes(
 ) -> List<Spike> {
   require cleaned.size == log.size
 
-  claim are_spikes(log, cleaned, window, tolerance, result)
+  claim are_spikes(log, cleaned, window, tolerance, 0, result)
 
   var found = List<Spike>(), from: Size = 0
   while next_wild(log, cleaned, tolerance, from) is some(start) {
     invariant from == end_of_first(found, found.size), from <= log.size
-    invariant are_first_spikes(log, cleaned, window, tolerance, found)
+    invariant are_first_spikes(log, cleaned, window, tolerance, 0, found)
     decreases log.size - from
 
     spike = spike_from(log, cleaned, window, tolerance, start)
@@ -92,7 +92,7 @@ inline fn next_wild(
 ) -> Size? {
   require cleaned.size == log.size, from <= log.size
 
-  claim are_good(log, cleaned, tolerance, from, result else log.size)
+  claim are_good(log, cleaned, tolerance, 0, from, result else log.size)
   claim if result is some(start) {
     start < log.size and error_at(log, cleaned, start).abs() > tolerance
   }
@@ -122,7 +122,7 @@ inline fn spike_from(
   require cleaned.size == log.size, start < log.size
   proved require error_at(log, cleaned, start).abs() > tolerance
 
-  claim result.start == start, is_spike(log, cleaned, window, tolerance, result)
+  claim result.start == start, is_spike(log, cleaned, window, tolerance, 0, result)
 
   var end = start + 1, worst_at = start, worst = Int(log[start]) - cleaned[start]
   while end < log.size and is_wild(log[end], cleaned[end], tolerance) {

@@ -25,9 +25,14 @@ fn repaired(
 }
 
 // Returns the log's spikes, once the plain version agrees on them.
-fn listed(log: [Temperature], window: Window, tolerance: Tolerance) -> List<Spike> {
-  expected = plain.list_spikes(log, window, tolerance)
-  expect list_spikes(log, window, tolerance) == expected
+fn listed(
+  log: [Temperature],
+  window: Window,
+  tolerance: Tolerance,
+  share: Share = 0,
+) -> List<Spike> {
+  expected = plain.list_spikes(log, window, tolerance, share)
+  expect list_spikes(log, window, tolerance, share) == expected
   expected
 }
 
@@ -55,6 +60,12 @@ fn noisy_log(edit rng: random.Rng, size: Size) -> List<Temperature> {
 fn any_tolerance(edit rng: random.Rng) -> Tolerance {
   tolerances: List<Tolerance> = [0, 3, 10, 1000, 32_767, 32_768, 45_000]
   tolerances[rng.below(tolerances.size)]
+}
+
+// With a peak near 9000, these fall inside the sensor's noise, and among its spikes.
+fn any_share(edit rng: random.Rng) -> Share {
+  shares: List<Share> = [1, 10, 500, 1000]
+  shares[rng.below(shares.size)]
 }
 
 test "a tolerance is from 0 to 65,535" {
@@ -142,7 +153,7 @@ test "a whole firing has a dropout every 1,024 readings" {
   for at, reading in log { expect (fixed[at] != reading) == (reading == 0) }
   expect log.count(reading => reading == 0) == 156
 
-  spikes = listed(log, 9, 50)
+  spikes = listed(log, 9, tolerance, share)
   expect spikes.size == 39 and spikes.all(spike => spike.length == 4 and spike.is_settled)
   expect spikes[0] == settled(1022, 4, 1023, -9004)
   expect spikes[38] == settled(39_934, 4, 39_935, -9003)
@@ -154,20 +165,26 @@ test "a share raises the tolerance, and a spike doesn't raise the peak" {
   ]
   expect repaired(log, 3, 50, share: 10)
     == steady(5, 12000) + [Temperature(12120)] + steady(5, 12000)
+  expect listed(log, 3, 50, share: 10) == [settled(2, 1, 2, 20_000), settled(8, 1, 8, 121)]
   expect repaired(log, 3, 50, share: 0) == steady(11, 12000)
+  expect listed(log, 3, 50, share: 0)
+    == [settled(2, 1, 2, 20_000), settled(5, 1, 5, 120), settled(8, 1, 8, 121)]
 }
 
 test "on a cooler firing, the larger of the share and the tolerance applies" {
   low: List<Temperature> = [6000, 6000, 6100, 6000, 6000]
   expect repaired(low, 3, 50, share: 10) == steady(5, 6000)
+  expect listed(low, 3, 50, share: 10) == [settled(2, 1, 2, 100)]
 
   lower: List<Temperature> = [2000, 2000, 2050, 2000, 2000, 2051, 2000, 2000]
   expect repaired(lower, 3, 50, share: 10) == [2000, 2000, 2050, 2000, 2000, 2000, 2000, 2000]
+  expect listed(lower, 3, 50, share: 10) == [settled(5, 1, 5, 51)]
 }
 
 test "the share of the peak is rounded down" {
   log: List<Temperature> = [12225, 12225, 12140, 12225, 12225, 12139, 12225, 12225]
   expect repaired(log, 3, 0, share: 7) == [12225, 12225, 12140, 12225, 12225, 12225, 12225, 12225]
+  expect listed(log, 3, 0, share: 7) == [settled(5, 1, 5, -86)]
 }
 
 test "the peak still counts once the kiln has cooled" {
@@ -179,29 +196,45 @@ test "the peak still counts once the kiln has cooled" {
   expected[2] = 6000
   expected[15] = 6000
   expect repaired(log, 5, 50, share: 10) == expected
+  expect listed(log, 5, 50, share: 10) == [settled(2, 1, 2, -6000), unsettled(15, 1, 15, -121)]
 }
 
 test "a peak counts from the reading that reaches it, and not before" {
   before: List<Temperature> = [6000, 6000, 5900, 12000, 12000]
   expect repaired(before, 3, 50, share: 10) == [6000, 6000, 6000, 12000, 12000]
+  expect listed(before, 3, 50, share: 10) == [settled(2, 1, 2, -100)]
 
   reaching: List<Temperature> = [6000, 6000, 12100, 12000, 12000]
   expect repaired(reaching, 3, 50, share: 10) == reaching
+  expect listed(reaching, 3, 50, share: 10) == []
+}
+
+test "a settled spike stays when the kiln later gets hotter" {
+  var log: List<Temperature> = [6000, 6000, 6100, 6000, 6000]
+  expect listed(log, 3, 50, share: 10) == [settled(2, 1, 2, 100)]
+
+  log.extend([12000, 12000, 12100, 12000, 12000])
+  expect listed(log, 3, 50, share: 10) == [settled(2, 1, 2, 100)]
+  expect repaired(log, 3, 50, share: 10) == steady(5, 6000) + log[5..]
 }
 
 test "the largest share works below zero and at the hottest peak" {
   frozen: List<Temperature> = [-200, -200, -190, -200, -200, -189, -200, -200]
   expect repaired(frozen, 3, 10, share: 1000) == [-200, -200, -190, -200, -200, -200, -200, -200]
+  expect listed(frozen, 3, 10, share: 1000) == [settled(5, 1, 5, 11)]
 
   hot = [hottest, hottest, 0, hottest, hottest, -1, hottest, hottest]
   expect repaired(hot, 3, 10, share: 1000)
     == [hottest, hottest, 0, hottest, hottest, hottest, hottest, hottest]
+  expect listed(hot, 3, 10, share: 1000) == [settled(5, 1, 5, -32_768)]
 }
 
 test "a share works on a log that's shorter than the window" {
   log: List<Temperature> = each([], [9000, 32000], [9090, 9000, 9000, 9000])
   expect repaired(log, 5, 50, share: 10) == log
+  expect listed(log, 5, 50, share: 10) == []
   expect repaired([9091, 9000, 9000, 9000], 5, 50, share: 10) == steady(4)
+  expect listed([9091, 9000, 9000, 9000], 5, 50, share: 10) == [unsettled(0, 1, 0, 91)]
 }
 
 // With a window of 3, each reading but the two at the ends is outvoted by its neighbors.
@@ -227,6 +260,7 @@ test "with a share, it agrees with sorting on any log" (
   share: Share,
 ) {
   expect repaired(log, window, tolerance, share).size == log.size
+  expect listed(log, window, tolerance, share).size <= log.size
 }
 
 test "repairing changes just what the spikes cover, however the vectors fall" (
@@ -236,9 +270,10 @@ test "repairing changes just what the spikes cover, however the vectors fall" (
   var rng = random.new(seed)
   log = noisy_log(edit rng, rng.below(300))
   tolerance = any_tolerance(edit rng)
-  spikes = listed(log, window, tolerance)
+  share: Share = each(0, any_share(edit rng))
+  spikes = listed(log, window, tolerance, share)
   cleaned = clean(log, window)
-  for at, reading in repaired(log, window, tolerance) {
+  for at, reading in repaired(log, window, tolerance, share) {
     is_covered = spikes.any(spike => spike.start <= at < spike.start + spike.length)
     expect (reading != log[at]) == is_covered
     if is_covered { expect reading == cleaned[at] }
@@ -260,9 +295,10 @@ test "settled spikes stay as they are while a firing goes on" (seed: u32, window
   var rng = random.new(seed)
   log = noisy_log(edit rng, 80)
   tolerance = any_tolerance(edit rng)
+  share: Share = each(0, any_share(edit rng))
   for size in 0..log.size {
-    before = list_spikes(log[..size], window, tolerance).filter(spike => spike.is_settled)
-    expect list_spikes(log[..size + 1], window, tolerance).first_items(before.size) == before
+    before = list_spikes(log[..size], window, tolerance, share).filter(spike => spike.is_settled)
+    expect list_spikes(log[..size + 1], window, tolerance, share).first_items(before.size) == before
   }
 }
 
@@ -277,6 +313,35 @@ test "a clean jump is neither listed nor repaired when the sensor wanders" (
     100,
     at => Temperature((if at < moment { 9000 } else { 6500 }) + rng.below(11)),
   )
-  expect listed(log, window, 10) == []
-  expect repaired(log, window, 10) == log
+  share: Share = each(0, any_share(edit rng))
+  expect listed(log, window, 10, share) == []
+  expect repaired(log, window, 10, share) == log
+}
+
+test "a share of 0 gives the same answers as no share" (seed: u32, window: Window) {
+  var rng = random.new(seed)
+  log = noisy_log(edit rng, rng.below(300))
+  tolerance = any_tolerance(edit rng)
+  expect repair(log, window, tolerance) == repaired(log, window, tolerance, share: 0)
+  expect list_spikes(log, window, tolerance) == listed(log, window, tolerance, share: 0)
+
+  var buffer = steady(log.size)
+  repair_into(log, window, tolerance, edit buffer)
+  expect buffer == repair(log, window, tolerance, share: 0)
+}
+
+test "raising the share never makes a good reading wild" (
+  seed: u32,
+  window: Window,
+  a: Share,
+  b: Share,
+) {
+  var rng = random.new(seed)
+  log = noisy_log(edit rng, rng.below(300))
+  tolerance = any_tolerance(edit rng)
+  strict = repair(log, window, tolerance, share: min(a, b))
+  lenient = repair(log, window, tolerance, share: max(a, b))
+  for at, reading in log {
+    if strict[at] == reading { expect lenient[at] == reading }
+  }
 }
