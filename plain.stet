@@ -89,7 +89,12 @@ internal fn tolerances(cleaned: [Temperature], tolerance: Tolerance, share: Shar
   }
 
   var peaks = List<Temperature>()
-  for value in cleaned { peaks.push(max(peaks.last() else value, value)) }
+  for at, value in cleaned {
+    invariant peaks.size == at, every i in 0..at { peaks[i] == model.peak_at(cleaned, i) }
+
+    peaks.push(max(peaks.last() else value, value))
+  }
+
   peaks.map(peak => if peak <= 0 { tolerance } else { max(tolerance, share * peak / 1000) })
 }
 

@@ -247,8 +247,8 @@ proof fn cleaned_reading_stays(log: [Temperature], longer: [Temperature], window
   claim clean(longer, window)[at] == clean(log, window)[at]
 }
 
-// A settled spike only depends on where the one before it ends, and on the errors up to its own
-// end.
+// A settled spike only depends on where the one before it ends, and on the readings and cleaned
+// values up to its own end.
 proof fn next_spike_stays(
   log: [Temperature],
   cleaned: [Temperature],
@@ -271,8 +271,24 @@ proof fn next_spike_stays(
 
   claim k < later.size and later[k] == spikes[k]
 
+  // The peak only looks back, so the same tolerances apply up to there.
+  prove every at in 0..=spikes[k].start + spikes[k].length {
+    model.peak_at(recleaned, at) == model.peak_at(cleaned, at)
+  }
+
   // It's a spike of the longer log too, where only one spike can come next.
   prove model.is_spike(longer, recleaned, window, tolerance, share, spikes[k])
+  prove model.are_good(
+    longer,
+    recleaned,
+    tolerance,
+    share,
+    model.end_of_first(later, k),
+    spikes[k].start,
+  )
+  prove model.is_wild(longer, recleaned, tolerance, share, spikes[k].start)
+  prove k < later.size
+  prove model.is_wild(longer, recleaned, tolerance, share, later[k].start)
   prove later[k].start == spikes[k].start
 }
 
