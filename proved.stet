@@ -210,6 +210,63 @@ pub proof fn short_spike_is_caught(
   repairing_changes_what_is_listed(log, window, tolerance, share, at)
 }
 
+// With a share of 0, which is what a call without one gets, only the given tolerance counts.
+pub proof fn zero_share_changes_nothing(
+  log: [Temperature],
+  window: Window,
+  tolerance: Tolerance,
+  at: Size,
+) {
+  require at < log.size
+
+  spec cleaned = clean(log, window)[at]
+  spec is_wild = (Int(log[at]) - cleaned).abs() > tolerance
+  claim covers(list_spikes(log, window, tolerance), at) == is_wild
+  claim repair(log, window, tolerance)[at] == if is_wild { cleaned } else { log[at] }
+
+  repairing_changes_what_is_listed(log, window, tolerance, 0, at)
+}
+
+// Raising the share never makes a good reading wild.
+pub proof fn larger_share_spares_good_readings(
+  log: [Temperature],
+  window: Window,
+  tolerance: Tolerance,
+  share: Share,
+  larger: Share,
+  at: Size,
+) {
+  require at < log.size, share <= larger
+
+  claim if not covers(list_spikes(log, window, tolerance, share), at) {
+    not covers(list_spikes(log, window, tolerance, larger), at)
+      and repair(log, window, tolerance, larger)[at] == log[at]
+  }
+
+  repairing_changes_what_is_listed(log, window, tolerance, share, at)
+  repairing_changes_what_is_listed(log, window, tolerance, larger, at)
+}
+
+// A reading is listed just if it's off by more than the tolerance, and by more than the share of
+// every cleaned value so far. So neither a removed spike nor a later climb can hide one. This uses
+// none of model.stet's words, and doesn't round.
+pub proof fn share_goes_by_what_was_reached(
+  log: [Temperature],
+  window: Window,
+  tolerance: Tolerance,
+  share: Share,
+  at: Size,
+) {
+  require at < log.size
+
+  spec cleaned = clean(log, window)
+  spec off_by = (Int(log[at]) - cleaned[at]).abs()
+  claim covers(list_spikes(log, window, tolerance, share), at)
+    == (off_by > tolerance and every i in 0..=at { 1000 * off_by > share * cleaned[i] })
+
+  repairing_changes_what_is_listed(log, window, tolerance, share, at)
+}
+
 // Whether that position is in one of the spikes.
 pub spec fn covers(spikes: [Spike], at: Int) -> Bool {
   any k in 0..spikes.size { spikes[k].start <= at < spikes[k].start + spikes[k].length }
