@@ -244,7 +244,6 @@ pub proof fn larger_share_spares_good_readings(
   }
 
   repairing_changes_what_is_listed(log, window, tolerance, share, at)
-  repairing_changes_what_is_listed(log, window, tolerance, larger, at)
 }
 
 // A reading is listed just if it's off by more than the tolerance, and by more than the share of
@@ -343,9 +342,9 @@ proof fn next_spike_stays(
     model.end_of_first(later, k),
     spikes[k].start,
   )
-  prove model.is_wild(longer, recleaned, tolerance, share, spikes[k].start)
-  prove k < later.size
   prove model.is_wild(longer, recleaned, tolerance, share, later[k].start)
+
+  // Each begins at the first wild reading after the spike before.
   prove later[k].start == spikes[k].start
 }
 

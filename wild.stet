@@ -53,15 +53,6 @@ fn restore_by_peak(
   var peak: Temperature = 0
   for at, reading in log {
     invariant peak == if at == 0 { 0 } else { max(model.peak_at(old cleaned, at - 1), 0) }
-    invariant every i in at..log.size { cleaned[i] == (old cleaned)[i] }
-    invariant every i in 0..at {
-      cleaned[i]
-        == if model.is_wild(log, old cleaned, tolerance, share, i) {
-          (old cleaned)[i]
-        } else {
-          log[i]
-        }
-    }
 
     peak = max(peak, cleaned[at])
     allowed = max(tolerance, share * peak / 1000)
