@@ -23,6 +23,7 @@ fn main() {
 | `Temperature` | An i16 in tenths of a degree, Celsius or Fahrenheit, from -3276.8 to 3276.7. |
 | `Window` | 3, 5, 7 or 9 readings. `Window.of(n)` checks a number from outside. |
 | `Tolerance` | From 0 to 65,535 tenths of a degree. `Tolerance.of(n)` checks a number from outside. |
+| `Share` | From 0 to 1,000 thousandths of the firing's peak. `repair`, `repair_into` and `list_spikes` take one as a last argument, `share`, which is 0 if you leave it out. `Share.of(n)` checks a number from outside. |
 
 To see a chart of a log before and after: `stet build demo/main.stet -o tmp/demo && tmp/demo`.
 
@@ -63,6 +64,30 @@ Pick one that's above the sensor's noise, and above what the kiln really moves i
 
 Repairing and listing go by cleaning, so they share the limits below. A good reading that cleaning gets wrong, as it can between a spike and a jump, may be listed and replaced. A thermocouple that sticks at a wrong value for more than half a window looks like a real jump, and isn't listed.
 
+## One setting for every firing
+The sensor is noisier in a glaze firing than in a low one. Give a *share* as well as the tolerance, and one setting suits both.
+
+```stet
+import pottery/kilnfilter { Temperature }
+
+fn main() {
+  // Each has a reading that's 10 degrees off: a spike at 600 degrees, but only noise at 1,200.
+  low: List<Temperature> = [6000, 6000, 6100, 6000, 6000]
+  glaze: List<Temperature> = [12000, 12000, 12100, 12000, 12000]
+
+  // 5 degrees or 1% of the peak, whichever is more.
+  Console.print("{kilnfilter.repair(low, 3, 50, share: 10)}")    // [6000, 6000, 6000, 6000, 6000]
+  Console.print("{kilnfilter.repair(glaze, 3, 50, share: 10)}")  // [12000, 12000, 12100, 12000, 12000]
+  Console.print("{kilnfilter.list_spikes(low, 3, 50, share: 10).size}")  // 1
+}
+```
+
+The tolerance that applies to a reading is the one that you gave, or that share of the peak, rounded down to a tenth of a degree, whichever is more. With a peak of zero or below, it's the one that you gave.
+
+**The peak is the highest cleaned value so far,** up to and including that reading's own. So the tolerance grows as the kiln climbs, and stays up as it cools. A later climb doesn't change how earlier readings are judged, which is why settled spikes stay as they are. Pass one firing at a time, from its start.
+
+A spike that cleaning removes doesn't raise the peak. One that's too long for the window does, for the rest of the log.
+
 ## Choosing a window
 Pick the smallest one that removes your spikes. The filter tells a spike from a real change only by its length.
 
@@ -100,7 +125,9 @@ Repairing and listing clean the log, and then go over it once more. These times 
 | `list_spikes` | 3.2 ms | 4.1 ms | 5.2 ms | 6.4 ms |
 | `list_spikes`, if most readings are wild | 130 ms | 100 ms | 80 ms | 70 ms |
 
-Repairing takes the same time however many readings are wild. `repair` allocates only its result, and `repair_into` nothing. `list_spikes` also holds a cleaned copy of the log while it runs.
+Those times are with no share, and repairing then takes the same time however many readings are wild. With a share, following the peak doesn't run on vectors, so each call takes about 20 times as long as cleaning. That's about a tenth of a second for the archive, or three tenths to list it if most readings are wild.
+
+With or without a share, `repair` allocates only its result, and `repair_into` nothing. `list_spikes` also holds a cleaned copy of the log while it runs.
 
 ## What's proved, and what's only tested
 These are **proved of `clean` and `clean_into`**, for every window and every log, however long:
@@ -110,13 +137,15 @@ These are **proved of `clean` and `clean_into`**, for every window and every log
 - If a stretch of at least a window stays inside some band of temperatures, apart from one spike that's shorter than half the window, it comes out inside that band. So on a perfectly steady stretch, the spike leaves no trace. That covers each reading for which the stretch goes on for half a window each way, or as far as the log's end. If the log is shorter than the window, the stretch has to be all of it, and the spike shorter than half of it.
 - They always finish, and never panic, given a slice of the right length and enough memory.
 
-These are **proved of `repair`, `repair_into` and `list_spikes`**, for every window, tolerance and log:
+These are **proved of `repair`, `repair_into` and `list_spikes`**, for every window, tolerance, share and log:
 - They give exactly the answers of plain.stet, which works them out by sorting.
 - There's one repaired reading for each logged one, and it's a temperature that was logged less than a window away.
 - Repairing changes exactly the readings that the listed spikes cover, each to its cleaned value.
 - However a log goes on, its settled spikes stay the first in the list, alike in every detail.
-- Readings that stay for more than half the window inside a band that's no wider than the tolerance are neither listed nor changed. So a clean jump between two such bands is left alone.
-- On a stretch with one short spike, as above, a reading that's more than the tolerance outside the band is listed, and repaired to inside the band. If the band is no wider than the tolerance, no reading inside it is listed.
+- A reading is listed just if its error is more than the tolerance, and more than the share of each cleaned value up to and including its own. So with a share of 0, or none, only the tolerance counts.
+- Raising the share never makes a good reading wild.
+- Readings that stay for more than half the window inside a band that's no wider than the tolerance you gave are neither listed nor changed. So a clean jump between two such bands is left alone.
+- On a stretch with one short spike, as above, a reading that's further outside the band than the tolerance that applies to it is listed, and repaired to inside the band. If the band is no wider than that tolerance, no reading inside it is listed.
 - They always finish, and never panic, given a slice of the right length and enough memory.
 
 The claims are in kilnfilter.stet and proved.stet. To follow the proof, start at model.stet, which says what a cleaned log is by counting, and shows that there's only one. Both versions are proved to give it. For the fast one, each network finds a median (network.stet), neighboring windows share the right readings (twins.stet and proofs/twins.stet), each median lands in its place (sliding.stet), and the parts of a log join up (kilnfilter.stet). model.stet also says what a repaired log and a list of spikes are, and wild.stet is proved to give those.
@@ -126,6 +155,6 @@ The claims are in kilnfilter.stet and proved.stet. To follow the proof, start at
 **Checked at run time:** `clean_into` and `repair_into` panic if the slice isn't as long as the log. Tests try slices that are too short and too long.
 
 **Only tested:**
-- The machine code. The proofs are about the source, with and without AVX-512, and rely on Stet's compiler and standard library. So test/archive.sh compares optimized builds, with and without AVX-512, against sorting. It tries each window on the whole archive, on every length up to 3,200, around each power of two up to a million, and on one log of 31 million readings, which is a year at a reading a second. test/spikes.sh does the same for repairing and listing, with each window on the archive and on every length up to 600, and with one window on a year's log. They only cover the processor that runs them, so they skip the version for x86-64 without AVX2 wherever there's AVX2. They don't try JavaScript or Wasm, and haven't been run on arm64.
+- The machine code. The proofs are about the source, with and without AVX-512, and rely on Stet's compiler and standard library. So test/archive.sh compares optimized builds, with and without AVX-512, against sorting. It tries each window on the whole archive, on every length up to 3,200, around each power of two up to a million, and on one log of 31 million readings, which is a year at a reading a second. test/spikes.sh does the same for repairing and listing, with each window on the archive and on every length up to 600, and with one window on a year's log. test/share.sh repeats that with a share, in one build. They only cover the processor that runs them, so they skip the version for x86-64 without AVX2 wherever there's AVX2. They don't try JavaScript or Wasm, and haven't been run on arm64.
 - That the plain version picks the windows and the spikes that this page describes. plain.tests and tests/spikes.tests have answers that were worked out by hand.
-- Speed, and the use of vector instructions. test/archive.sh fails if cleaning the archive takes more than two seconds, or unless both forms of cleaning are 30 times as fast as sorting, which takes vectors. test/spikes.sh fails if repairing or listing takes over six times as long as cleaning, or over three seconds where most readings are wild. The times in the tables were only measured, and nothing checks how much memory the calls that allocate use.
+- Speed, and the use of vector instructions. test/archive.sh fails if cleaning the archive takes more than two seconds, or unless both forms of cleaning are 30 times as fast as sorting, which takes vectors. test/spikes.sh fails if repairing or listing takes over six times as long as cleaning, or over three seconds where most readings are wild. test/share.sh fails if either takes over three seconds with a share. The times in the tables were only measured, and nothing checks how much memory the calls that allocate use.
