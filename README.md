@@ -1,7 +1,7 @@
 # kilnfilter
 A Stet package that removes electrical spikes from a kiln's temperature log, and keeps real jumps, such as the drop when the door is opened. It replaces each reading with the median of a short window around it. It can also list the spikes, and repair only those. A fixed network of minimums and maximums finds the medians of 64 windows at once, on vector instructions.
 
-Add it to your program with `stet add DIR pottery/kilnfilter`, where DIR is this folder. Your program's first release then takes about half a minute longer, while Stet proves parts of the package again.
+Add it to your program with `stet add DIR pottery/kilnfilter`, where DIR is this folder. Your program's first release then takes half a minute to a minute longer, while Stet proves parts of the package again.
 
 ```stet
 import pottery/kilnfilter { Temperature }
