@@ -86,7 +86,7 @@ The tolerance that applies to a reading is the one that you gave, or that share 
 
 **The peak is the highest cleaned value so far,** up to and including that reading's own. So the tolerance grows as the kiln climbs, and stays up as it cools. A later climb doesn't change how earlier readings are judged, which is why settled spikes stay as they are. Pass one firing at a time, from its start.
 
-A spike that cleaning removes doesn't raise the peak. One that's too long for the window does, for the rest of the log.
+A spike that cleaning removes doesn't raise the peak. A high one that's too long for the window does, for the rest of the log, and so can shorter ones that together fill more than half a window.
 
 ## Choosing a window
 Pick the smallest one that removes your spikes. The filter tells a spike from a real change only by its length.
@@ -133,8 +133,8 @@ With or without a share, `repair` allocates only its result, and `repair_into` n
 These are **proved of `clean` and `clean_into`**, for every window and every log, however long:
 - They give exactly the answer of plain.stet, which sorts each window and takes the middle value.
 - There's one cleaned reading for each logged one, and it's a temperature that was logged less than a window away.
-- Readings that stay inside some band of temperatures for more than half the window come out inside that band, so a temperature that holds exactly comes out as it went in. A jump between two such bands stays just as sharp, and happens at the same moment.
-- If a stretch of at least a window stays inside some band of temperatures, apart from one spike that's shorter than half the window, it comes out inside that band. So on a perfectly steady stretch, the spike leaves no trace. That covers each reading for which the stretch goes on for half a window each way, or as far as the log's end. If the log is shorter than the window, the stretch has to be all of it, and the spike shorter than half of it.
+- **Real jumps stay.** Readings that stay inside a band of temperatures for more than half a window come out inside that band. So a jump between two such bands stays just as sharp, and happens at the same moment.
+- **Short spikes go.** If a reading's window stays inside a band, apart from one spike that's shorter than half of that window, the reading comes out inside the band. So on a perfectly steady stretch the spike leaves no trace, even at an end of the log. In a log that's shorter than the window, the whole log counts as the window here.
 - They always finish, and never panic, given a slice of the right length and enough memory.
 
 These are **proved of `repair`, `repair_into` and `list_spikes`**, for every window, tolerance, share and log:
@@ -142,11 +142,13 @@ These are **proved of `repair`, `repair_into` and `list_spikes`**, for every win
 - There's one repaired reading for each logged one, and it's a temperature that was logged less than a window away.
 - Repairing changes exactly the readings that the listed spikes cover, each to its cleaned value.
 - However a log goes on, its settled spikes stay the first in the list, alike in every detail.
-- A reading is listed just if its error is more than the tolerance, and more than the share of each cleaned value up to and including its own. So with a share of 0, or none, only the tolerance counts.
+- A reading is listed exactly when its error, up or down, is more than both the tolerance and the share of the peak so far. So with a share of 0, only the tolerance counts.
 - Raising the share never makes a good reading wild.
-- Readings that stay for more than half the window inside a band that's no wider than the tolerance you gave are neither listed nor changed. So a clean jump between two such bands is left alone.
-- On a stretch with one short spike, as above, a reading that's further outside the band than the tolerance that applies to it is listed, and repaired to inside the band. If the band is no wider than that tolerance, no reading inside it is listed.
+- **Real jumps are left alone.** Readings that stay inside a band for more than half a window are neither listed nor changed, if the band is no wider than the tolerance you gave.
+- **Short spikes are caught.** Say that a reading's window stays inside a band, apart from one short spike, as above. If the reading is outside the band by more than the tolerance that applies, it's listed, and repaired to inside the band. If it's inside, and the band is no wider than that tolerance, it isn't listed.
 - They always finish, and never panic, given a slice of the right length and enough memory.
+
+**Nothing proves that the peak is a temperature that the kiln really reached.** With a share, a high fault that gets through cleaning raises the tolerance for the rest of the log. After one at 3,200 degrees, a share of 1% misses spikes of up to 32 degrees, with no warning.
 
 The claims are in kilnfilter.stet and proved.stet. To follow the proof, start at model.stet, which says what a cleaned log is by counting, and shows that there's only one. Both versions are proved to give it. For the fast one, each network finds a median (network.stet), neighboring windows share the right readings (twins.stet and proofs/twins.stet), each median lands in its place (sliding.stet), and the parts of a log join up (kilnfilter.stet). model.stet also says what a repaired log and a list of spikes are, and wild.stet is proved to give those.
 
