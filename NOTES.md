@@ -30,3 +30,5 @@
    tolerance, is never listed, and repairing leaves its readings as they were.
 9. With a share of 0, every answer is the same as with no share.
 10. Raising the share never makes a good reading wild.
+11. A program that must not panic can be released with any of the package's calls, given a space of
+    the right length where one is needed.

@@ -102,10 +102,14 @@ pub simd fn append_medians<size>(log: [Temperature], count: Size, edit out: List
   // A list only grows in order, so each block's back half waits here for its front half.
   half = block / 2
   var waiting = [Temperature(0); block / 2]
-  for start in 0..count by block {
-    invariant out.size == kept + start, out[..kept] == old out
-    invariant every i in 0..start { is_median(log[i..i + size], out[kept + i]) }
 
+  // This counts whole blocks, which makes the final size quick to prove. With `by block`, that
+  // proof is too long for a program that imports the package to be sure of finding it.
+  for done in 0..count / block {
+    invariant out.size == kept + done * block, out[..kept] == old out
+    invariant every i in 0..done * block { is_median(log[i..i + size], out[kept + i]) }
+
+    start = done * block
     twins.sweep<size>(log[start..], half, (at, front, back) => {
       invariant out.size == kept + start + at, out[..kept] == old out
       invariant every i in 0..start + at { is_median(log[i..i + size], out[kept + i]) }
