@@ -1,13 +1,5 @@
 # Notes
 
-## Open questions
-- **Is the peak the highest so far, or the highest in the whole log?** It's taken as the highest
-  cleaned value up to and including the reading that's being judged, since that's what the firing
-  "has reached". The whole log's peak would break rule 7: a spike of 10 degrees that settled at 600
-  would drop out of the list once the kiln passed 1,000, with a share of 1%. The ticket's cases come
-  out the same either way. The price is that the early part of a glaze firing is judged as strictly
-  as a low firing is.
-
 ## Rules that must always hold
 1. Each cleaned reading is exactly what I'd get by sorting its window and taking the middle value.
    A repaired log and a list of spikes are exactly what I'd work out from those values.
@@ -23,6 +15,7 @@
 6. Repairing changes exactly the readings that the list's spikes cover, each to its cleaned value.
    Those are the wild ones, which are further from their cleaned values than the tolerance that
    applies. That's the one I gave or my share of the peak so far, rounded down, whichever is more.
+   The peak is the highest cleaned value up to and including that reading's own.
 7. However a log goes on, its settled spikes stay the first in the list, alike in every detail. A
    spike is settled if the log has at least a whole window of readings, and more than half a window
    of them follow the spike's last.
