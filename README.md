@@ -60,7 +60,9 @@ fn main() {
 **During a firing, only warn of settled spikes.** Those stay as they are, however the log goes on. Later readings may change any other, or show that it began a real jump.
 
 ## Choosing a tolerance
-Pick one that's above the sensor's noise, and above what the kiln really moves in half a window. The two can add up, so leave a margin. A sensor that wanders over 1 degree, in a kiln that moves 1 degree in half a window, does well with 50, which is 5 degrees. Too low a tolerance lists good readings, and at 0 repairing is just cleaning. Too high a one lets small spikes through.
+Allow for the sensor's noise plus what the kiln really moves across a whole window, from its first reading to its last, and leave a margin. A sensor that wanders over 1 degree, in a kiln that moves 2 degrees across a window, needs 30, and does well with 50, which is 5 degrees. Too low a tolerance lists good readings, and at 0 repairing is just cleaning. Too high a one lets small spikes through.
+
+**A log's ends need the whole window's movement,** since the window slides inward there. `6000 6020 32000 32000 6080 6100 6120 6140 6160` climbs 80 across a window of 5. With a tolerance of 80, only the two readings of 32000 are listed and repaired. With 79, the good 6000 is a settled spike too, and is repaired to 6080.
 
 Repairing and listing go by cleaning, so they share the limits below. A good reading that cleaning gets wrong, as it can between a spike and a jump, may be listed and replaced. A thermocouple that sticks at a wrong value for more than half a window looks like a real jump, and isn't listed.
 

@@ -144,6 +144,33 @@ test "two close spikes need a window that's large enough" {
   expect listed(log, 3, 100) == [settled(2, 3, 2, -9000)]
 }
 
+test "a log's end needs a tolerance of a whole window's climb" {
+  log: List<Temperature> = [6000, 6020, 32000, 32000, 6080, 6100, 6120, 6140, 6160]
+  expect repaired(log, 5, 80) == [6000, 6020, 6080, 6100, 6080, 6100, 6120, 6140, 6160]
+  expect listed(log, 5, 80) == [settled(2, 2, 2, 25_920)]
+  expect repaired(log, 5, 79) == [6080, 6020, 6080, 6100, 6080, 6100, 6120, 6140, 6160]
+  expect listed(log, 5, 79) == [settled(0, 1, 0, -80), settled(2, 2, 2, 25_920)]
+}
+
+// This is the README's advice, with no margin.
+test "noise plus a window's movement spares each good reading, wherever a short spike is" (
+  seed: u32,
+  window: Window,
+) {
+  var rng = random.new(seed)
+  noise = rng.below(11)
+  slope = rng.between(-30, 30)
+  tolerance: Tolerance = noise + slope.abs() * (window - 1)
+  good = List.filled_by(3 * window, at => Temperature(6000 + slope * at + rng.below(noise + 1)))
+  length = rng.between(1, window / 2)
+  for start in 0..=good.size - length {
+    var log = copy good
+    log[start..start + length].fill(if rng.chance(0.5) { 32000 } else { 0 })
+    spikes = listed(log, window, tolerance)
+    expect spikes.map(spike => (spike.start, spike.length)) == [(start, length)]
+  }
+}
+
 test "a whole firing has a dropout every 1,024 readings" {
   var log = List.filled_by(40_000, at => Temperature(9000 + at % 7))
   for start in 1022..log.size by 1024 { log[start..start + 4].fill(0) }
