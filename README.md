@@ -42,12 +42,14 @@ fn main() {
   // [9000, 9004, 9004, 8998, 9003, 6500, 6504, 6497, 6501]
 
   for spike in kilnfilter.list_spikes(log, 3, 100) {
-    // A spike that isn't settled may yet turn out to be the door.
+    // A spike that isn't settled may yet change. Even a settled one can be the door.
     if spike.is_settled {
-      Console.print("Check the thermocouple: reading {spike.worst_at} is off by {spike.error}")
+      Console.print("Reading {spike.worst_at} is off by {spike.error}.")
+      Console.print("Unless you opened the door, check the thermocouple.")
     }
   }
-  // Check the thermocouple: reading 2 is off by 22996
+  // Reading 2 is off by 22996.
+  // Unless you opened the door, check the thermocouple.
 }
 ```
 
@@ -57,12 +59,14 @@ fn main() {
 | `worst_at`, `error` | The position of the reading whose error is largest in size (the earliest, on a tie), and that error, with its sign. |
 | `is_settled` | Whether the log has at least a whole window of readings, and more than half a window of them follow the spike's last. |
 
-**During a firing, only warn of settled spikes.** Those stay as they are, however the log goes on. Later readings may change any other, or show that it began a real jump.
+**During a firing, only warn of settled spikes.** Those stay as they are, however the log goes on. Later readings may change any other, or show that it began a real jump. Being settled doesn't make a spike a fault, though: it can be the door, as the next section shows.
 
 ## Choosing a tolerance
 Allow for the sensor's noise plus what the kiln really moves across a whole window, from its first reading to its last, and leave a margin. A sensor that wanders over 1 degree, in a kiln that moves 2 degrees across a window, needs 30, and does well with 50, which is 5 degrees. Too low a tolerance lists good readings, and at 0 repairing is just cleaning. Too high a one lets small spikes through.
 
 **A log's ends need the whole window's movement,** since the window slides inward there. `6000 6020 32000 32000 6080 6100 6120 6140 6160` climbs 80 across a window of 5. With a tolerance of 80, only the two readings of 32000 are listed and repaired. With 79, the good 6000 is a settled spike too, and is repaired to 6080.
+
+**A settled spike can be the door, so count the recovery as the kiln's movement.** If the kiln starts to recover at once, the bottom of the drop doesn't last, and the readings can't tell it from a fault. With a window of 5 and a tolerance of 50, `9000 9000 9000 6500 7000 7400 7700 7700 7700` has a settled spike at the 6500 and the 7000, and repairing changes both to 7400. With 900, nothing is listed or changed, but real spikes of up to 90 degrees get through too. Cleaning has no tolerance, so it always removes such a bottom.
 
 Repairing and listing go by cleaning, so they share the limits below. A good reading that cleaning gets wrong, as it can between a spike and a jump, may be listed and replaced. A thermocouple that sticks at a wrong value for more than half a window looks like a real jump, and isn't listed.
 

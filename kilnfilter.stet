@@ -132,7 +132,8 @@ pub fn repair_into(
 // Returns the log's spikes, earliest first. They cover just the readings that `repair` changes.
 //
 // A spike is settled once the log has a whole window of readings, and more than half a window of
-// them follow the spike. Until then, it may be the start of a real jump.
+// them follow the spike. Until then, it may be the start of a real jump. Even a settled one can be
+// real, such as the bottom of a door's drop that the kiln starts to recover from at once.
 pub fn list_spikes(
   log: [Temperature],
   window: Window,

@@ -114,6 +114,15 @@ test "an opened door is a spike only until the drop has lasted" {
   expect listed(log, 5, 100) == []
 }
 
+test "a door is a settled spike if the kiln recovers by more than the tolerance at once" {
+  log: List<Temperature> = [9000, 9000, 9000, 6500, 7000, 7400, 7700, 7700, 7700]
+  expect repaired(log, 5, 50) == [9000, 9000, 9000, 7400, 7400, 7400, 7700, 7700, 7700]
+  expect listed(log, 5, 50) == [settled(3, 2, 3, -900)]
+  expect repaired(log, 5, 900) == log
+  expect listed(log, 5, 900) == []
+  expect clean(log, 5)[3..5] == [7400, 7400]
+}
+
 test "the largest error there can be is exact" {
   log = [coldest, coldest, hottest, coldest, coldest]
   expect repaired(log, 3, 65_534) == List.filled(5, coldest)
