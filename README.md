@@ -104,6 +104,8 @@ Pick the smallest one that removes your spikes. The filter tells a spike from a 
 
 Spikes that fall in the same window count together. A spike within half a window of a jump can shift that jump, and one in the middle of a short drop can hide the drop.
 
+**Where about half of the readings are bad, neither the list nor the repair can be trusted,** with any window. So a short list doesn't show that the thermocouple is healthy. Say that it drops out on every other reading, as in `9000 9000 9000 0 9000 0 9000 0 9000 0 9000 9000 9000`, and the tolerance is 50. A window of 5 lists and repairs only the first and the last dropout, even of 500. A window of 3 lists the whole stretch as one spike, but repairing turns its good readings into dropouts.
+
 **At the two ends,** the window slides inward to stay inside the log, so even a spike in the very first or last reading disappears. The price is that a climb is flattened there: with a window of 5, `1 2 3 4 5 6 7` becomes `3 3 3 4 5 5 5`. And a short burst at a log's very end counts as a spike, so a chart of a running firing shows a real jump only once it has lasted for more than half a window.
 
 **A log that's shorter than the window** gets the largest odd window that fits, and the table goes by that window. So in such a log the majority wins, and a spike that's half of it or more can overwrite the good readings. A log of fewer than three readings comes back unchanged.

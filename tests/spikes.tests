@@ -153,6 +153,23 @@ test "two close spikes need a window that's large enough" {
   expect listed(log, 3, 100) == [settled(2, 3, 2, -9000)]
 }
 
+test "where every other reading drops out, neither the list nor the repair can be trusted" {
+  (size, first, last): (Size, Size, Size) = each((13, 3, 9), (1200, 100, 1098))
+  var log = steady(size)
+  for at in first..=last by 2 { log[at] = 0 }
+
+  var mostly_kept = copy log
+  mostly_kept[first] = 9000
+  mostly_kept[last] = 9000
+  expect repaired(log, 5, 50) == mostly_kept
+  expect listed(log, 5, 50) == [settled(first, 1, first, -9000), settled(last, 1, last, -9000)]
+
+  var swapped = steady(size)
+  for at in first + 1..last by 2 { swapped[at] = 0 }
+  expect repaired(log, 3, 50) == swapped
+  expect listed(log, 3, 50) == [settled(first, last - first + 1, first, -9000)]
+}
+
 test "a log's end needs a tolerance of a whole window's climb" {
   log: List<Temperature> = [6000, 6020, 32000, 32000, 6080, 6100, 6120, 6140, 6160]
   expect repaired(log, 5, 80) == [6000, 6020, 6080, 6100, 6080, 6100, 6120, 6140, 6160]
