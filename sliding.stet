@@ -107,10 +107,13 @@ pub simd fn append_medians<size>(log: [Temperature], count: Size, edit out: List
   // proof is too long for a program that imports the package to be sure of finding it.
   for done in 0..count / block {
     invariant out.size == kept + done * block, out[..kept] == old out
+
+    // The earlier blocks' medians are all in place.
     invariant every i in 0..done * block { is_median(log[i..i + size], out[kept + i]) }
 
     start = done * block
     twins.sweep<size>(log[start..], half, (at, front, back) => {
+      // Only the front half is in the list so far.
       invariant out.size == kept + start + at, out[..kept] == old out
       invariant every i in 0..start + at { is_median(log[i..i + size], out[kept + i]) }
       invariant every i in start + half..start + half + at {

@@ -32,6 +32,7 @@ pub inline fn sweep<size>(log: [Temperature], half: Size, emit: fn(Int, Row, Row
 
   var previous = before_start<size>(log, half)
   for at in 0..half by lanes {
+    // The row before has the sorted pairs and quads that this row's twins share with it.
     invariant is_ready(previous, log, size, at, half)
 
     pair = pair_at(log, at + size - 2, half)
