@@ -167,5 +167,5 @@ The claims are in kilnfilter.stet and proved.stet. To follow the proof, start at
 **Only tested:**
 - The machine code. The proofs are about the source, with and without AVX-512, and rely on Stet's compiler and standard library. So test/archive.sh compares optimized builds, with and without AVX-512, against sorting. It tries each window on the whole archive, on every length up to 3,200, around each power of two up to a million, and on one log of 31 million readings, which is a year at a reading a second. test/spikes.sh does the same for repairing and listing, with each window on the archive and on every length up to 600, and with one window on a year's log. test/share.sh repeats that with a share, in one build. They only cover the processor that runs them, so they skip the version for x86-64 without AVX2 wherever there's AVX2. They don't try JavaScript or Wasm, and haven't been run on arm64.
 - That a program that must not panic can be released. It has to find some of the package's proofs again, so test/release.sh and test/every_call.sh release such programs, with each call on its own and with all of them. slow/first_release.sh repeats the second with nothing cached. The gate doesn't run that one, so run it after changing a proof.
-- That the plain version picks the windows and the spikes that this page describes. plain.tests and tests/spikes.tests have answers that were worked out by hand.
+- That the plain version picks the windows and the spikes that this page describes. plain.tests and test/spikes.tests have answers that were worked out by hand.
 - Speed, and the use of vector instructions. test/archive.sh fails if cleaning the archive takes more than two seconds, or unless both forms of cleaning are 30 times as fast as sorting, which takes vectors. test/spikes.sh fails if repairing or listing takes over six times as long as cleaning, or over three seconds where most readings are wild. test/share.sh fails if either takes over three seconds with a share. The times in the tables were only measured, and nothing checks how much memory the calls that allocate use.

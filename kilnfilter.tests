@@ -1,10 +1,9 @@
 import random
 import sim
 import tasks
+import ./test/helpers { coldest, hottest }
 
 const windows: List<Window> = [3, 5, 7, 9]
-const coldest = Temperature.min_value()
-const hottest = Temperature.max_value()
 
 test "a spike goes, and the drop from an open door stays" {
   expect clean([9000, 9000, 32000, 9000, 9000, 6500, 6500, 6500], 3)

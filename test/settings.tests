@@ -1,0 +1,12 @@
+// Which numbers are accepted as settings.
+import kilnfilter { Share, Tolerance }
+
+test "a tolerance is from 0 to 65,535" {
+  expect Tolerance.of(0) == 0 and Tolerance.of(65_535) == 65_535
+  expect Tolerance.of(each(-1, 65_536)) is none
+}
+
+test "a share is from 0 to 1,000" {
+  expect Share.of(0) == 0 and Share.of(1000) == 1000
+  expect Share.of(each(-1, 1001)) is none
+}
