@@ -2,6 +2,7 @@
 import kilnfilter { Share, Spike, Temperature, Tolerance, Window, list_spikes, repair, repair_into }
 import ../plain
 
+pub const windows: List<Window> = [3, 5, 7, 9]
 pub const coldest = Temperature.min_value()
 pub const hottest = Temperature.max_value()
 

@@ -74,3 +74,21 @@ test "where every other reading drops out, neither the list nor the repair can b
   expect repaired(log, 3, 50) == swapped
   expect listed(log, 3, 50) == [settled(first, last - first + 1, first, -9000)]
 }
+
+test "a spike close to a jump can shift it, or hide a short drop" {
+  expect clean([9000, 9000, 9000, 0, 9000, 6500, 6500, 6500], 3)
+    == [9000, 9000, 9000, 9000, 6500, 6500, 6500, 6500]
+  expect clean([9000, 9000, 9000, 6500, 32000, 32000, 6500, 9000, 9000, 9000], 5)
+    == List.filled(10, Temperature(9000))
+}
+
+test "a steady climb is only flattened at the two ends" {
+  expect clean([1, 2, 3, 4, 5, 6, 7, 8, 9], 5) == [3, 3, 3, 4, 5, 6, 7, 7, 7]
+}
+
+// The second log is just as much a spike of two readings on a steady 32000, so no filter could
+// remove every spike of up to four readings from it.
+test "in a log that's shorter than the window, the majority wins" {
+  expect clean([9000, 9000, 9000, 32000, 32000], 9) == [9000, 9000, 9000, 9000, 9000]
+  expect clean([9000, 9000, 32000, 32000, 32000], 9) == [32000, 32000, 32000, 32000, 32000]
+}
