@@ -92,3 +92,44 @@ test "in a log that's shorter than the window, the majority wins" {
   expect clean([9000, 9000, 9000, 32000, 32000], 9) == [9000, 9000, 9000, 9000, 9000]
   expect clean([9000, 9000, 32000, 32000, 32000], 9) == [32000, 32000, 32000, 32000, 32000]
 }
+
+test "a thermocouple that sticks for more than half a window isn't listed" {
+  log: List<Temperature> = [9000, 9000, 9000, 9000, 0, 0, 0, 9000, 9000, 9000, 9000]
+  expect repaired(log, 5, 50) == log
+  expect listed(log, 5, 50) == []
+  expect repaired(log, 7, 50) == steady(11)
+  expect listed(log, 7, 50) == [settled(4, 3, 4, -9000)]
+}
+
+test "a good reading between a spike and a jump is listed and replaced" {
+  log: List<Temperature> = [9000, 9000, 9000, 0, 9000, 6500, 6500, 6500]
+  expect repaired(log, 3, 50) == [9000, 9000, 9000, 9000, 6500, 6500, 6500, 6500]
+  expect listed(log, 3, 50) == [settled(3, 2, 3, -9000)]
+}
+
+test "eight readings with a window of 9 go by a window of 7" {
+  three_bad: List<Temperature> = [0, 0, 0, 9000, 9000, 9000, 9000, 9000]
+  expect clean(three_bad, 9) == steady(8)
+  expect repaired(three_bad, 9, 50) == steady(8)
+  expect listed(three_bad, 9, 50) == [unsettled(0, 3, 0, -9000)]
+
+  four_bad: List<Temperature> = [0, 0, 0, 0, 9000, 9000, 9000, 9000]
+  expect clean(four_bad, 9) == four_bad
+  expect repaired(four_bad, 9, 50) == four_bad
+  expect listed(four_bad, 9, 50) == []
+}
+
+test "a high fault that gets through cleaning raises the peak, and hides a later spike" {
+  log: List<Temperature> = [6000, 6000, 32767, 32767, 6000, 6000, 6300, 6000, 6000]
+  expect repaired(log, 3, 50, share: 10) == log
+  expect listed(log, 3, 50, share: 10) == []
+  expect repaired(log, 3, 50) == [6000, 6000, 32767, 32767, 6000, 6000, 6000, 6000, 6000]
+  expect listed(log, 3, 50) == [settled(6, 1, 6, 300)]
+}
+
+test "two close spikes raise the peak too" {
+  log: List<Temperature> = [6000, 6000, 32000, 6000, 32000, 6000, 6000, 6000, 6300, 6000, 6000]
+  expect repaired(log, 3, 50, share: 10)
+    == [6000, 6000, 6000, 32000, 6000, 6000, 6000, 6000, 6300, 6000, 6000]
+  expect listed(log, 3, 50, share: 10) == [settled(2, 3, 2, 26_000)]
+}

@@ -1,5 +1,5 @@
 // Cases of repairing and listing with a share of the peak, worked out by hand.
-import kilnfilter { Temperature }
+import kilnfilter { Share, Temperature }
 import ./helpers { hottest, listed, repaired, settled, steady, unsettled }
 
 test "a share raises the tolerance, and a spike doesn't raise the peak" {
@@ -78,4 +78,18 @@ test "a share works on a log that's shorter than the window" {
   expect listed(log, 5, 50, share: 10) == []
   expect repaired([9091, 9000, 9000, 9000], 5, 50, share: 10) == steady(4)
   expect listed([9091, 9000, 9000, 9000], 5, 50, share: 10) == [unsettled(0, 1, 0, 91)]
+}
+
+// This is the shortest log that's cleaned in parts, and its head ends between 63 and 64.
+test "dropouts at a long log's ends and seam are found with any share but the largest" {
+  var log = steady(2048)
+  for at in [0, 63, 64, 2047] { log[at] = 0 }
+
+  share: Share = each(0, 999)
+  expect repaired(log, 5, 50, share) == steady(2048)
+  expect listed(log, 5, 50, share)
+    == [settled(0, 1, 0, -9000), settled(63, 2, 63, -9000), unsettled(2047, 1, 2047, -9000)]
+
+  expect repaired(log, 5, 50, share: 1000) == log
+  expect listed(log, 5, 50, share: 1000) == []
 }
