@@ -119,11 +119,11 @@ Spikes that fall in the same window count together. A spike within half a window
 | `clean_into`, with AVX-512 | 2.0 ms | 2.0 ms | 2.2 ms | 2.5 ms |
 | `clean`, with AVX2 | 2.5 ms | 2.8 ms | 3.7 ms | 4.8 ms |
 | `clean_into`, with AVX2 | 2.1 ms | 2.6 ms | 3.4 ms | 4.6 ms |
-| Sorting each window (bench/main.stet) | 430 ms | 560 ms | 1,300 ms | 1,900 ms |
+| Sorting each window (bench/calls.stet) | 430 ms | 560 ms | 1,300 ms | 1,900 ms |
 
 Just copying the archive takes about 2 ms there, so the filter mostly waits for memory, and can take twice as long when other programs crowd the cache. It uses one thread, since one log is too little work to gain from more. `clean` allocates only its result, and `clean_into` allocates nothing.
 
-Repairing and listing clean the log, and then go over it once more. These times are from bench/spikes.stet, with AVX-512, which adds up each log's best time. The archive has a spike every 200 readings or so, and the tolerance is 50.
+Repairing and listing clean the log, and then go over it once more. These times are from bench/calls.stet, with AVX-512, which adds up each log's best time. The archive has a spike every 200 readings or so, and the tolerance is 50.
 
 | Window | 3 | 5 | 7 | 9 |
 |-|-|-|-|-|
@@ -165,7 +165,7 @@ The claims are in kilnfilter.stet and proved.stet. To follow the proof, start at
 **Checked at run time:** `clean_into` and `repair_into` panic if the slice isn't as long as the log. Tests try slices that are too short and too long.
 
 **Only tested:**
-- The machine code. The proofs are about the source, with and without AVX-512, and rely on Stet's compiler and standard library. So test/archive.sh compares optimized builds, with and without AVX-512, against sorting. It tries each window on the whole archive, on every length up to 3,200, around each power of two up to a million, and on one log of 31 million readings, which is a year at a reading a second. test/spikes.sh does the same for repairing and listing, with each window on the archive and on every length up to 600, and with one window on a year's log. test/share.sh repeats that with a share, in one build. They only cover the processor that runs them, so they skip the version for x86-64 without AVX2 wherever there's AVX2. They don't try JavaScript or Wasm, and haven't been run on arm64.
+- The machine code. The proofs are about the source, with and without AVX-512, and rely on Stet's compiler and standard library. So test/cleaning.sh compares optimized builds, with and without AVX-512, against sorting. It tries each window on the whole archive, on every length up to 3,200, around each power of two up to a million, and on one log of 31 million readings, which is a year at a reading a second. test/spikes.sh does the same for repairing and listing, with each window on the archive and on every length up to 600, and with one window on a year's log. It repeats that with a share. They only cover the processor that runs them, so they skip the version for x86-64 without AVX2 wherever there's AVX2. They don't try JavaScript or Wasm, and haven't been run on arm64.
 - That a program that must not panic can be released. It has to find some of the package's proofs again, so test/release.sh and test/every_call.sh release such programs, with each call on its own and with all of them. slow/first_release.sh repeats the second with nothing cached. The gate doesn't run that one, so run it after changing a proof.
 - That the plain version picks the windows and the spikes that this page describes. plain.tests and test/spikes.tests have answers that were worked out by hand.
-- Speed, and the use of vector instructions. test/archive.sh fails if cleaning the archive takes more than two seconds, or unless both forms of cleaning are 30 times as fast as sorting, which takes vectors. test/spikes.sh fails if repairing or listing takes over six times as long as cleaning, or over three seconds where most readings are wild. test/share.sh fails if either takes over three seconds with a share. The times in the tables were only measured, and nothing checks how much memory the calls that allocate use.
+- Speed, and the use of vector instructions. test/speed.sh fails if cleaning the archive takes more than two seconds, or unless both forms of cleaning are 30 times as fast as sorting, which takes vectors. It fails if repairing or listing takes over six times as long as cleaning, or over three seconds where most readings are wild. It also fails if either takes over three seconds with a share. The times in the tables were only measured, and nothing checks how much memory the calls that allocate use.

@@ -2,10 +2,9 @@
 // both into a new log and into one buffer, 50 times over. The times go to standard error, so that
 // `stet profile` can compare the output of two builds.
 import kilnfilter { Temperature, Window }
-import ./made_up
+import ./made_up { windows }
 
 const repeats = 50
-const windows: List<Window> = [3, 5, 7, 9]
 
 // Each of these adds up one reading from every cleaned log, so that the work can't be dropped.
 fn clean_each(archive: [List<Temperature>], window: Window, at: Size) -> Int {

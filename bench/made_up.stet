@@ -1,6 +1,14 @@
-// The made-up archive that the benchmarks clean.
-import kilnfilter { Temperature }
+// The logs and settings that the benchmarks and test/programs share.
+import kilnfilter { Share, Temperature, Tolerance, Window }
 import random
+
+pub const windows: List<Window> = [3, 5, 7, 9]
+
+// This is above the archive's noise, so only its real spikes are wild.
+pub const tolerance: Tolerance = 50
+
+// No share, and one of 5%, which is enough to overtake that tolerance.
+pub const shares: List<Share> = [0, 50]
 
 const firings = 500
 
@@ -31,4 +39,15 @@ fn firing(edit rng: random.Rng) -> List<Temperature> {
   }
 
   log
+}
+
+// Each reading is any temperature at all.
+pub fn random_log(edit rng: random.Rng, size: Size) -> List<Temperature> {
+  List.filled_by(size, _ => Temperature(rng.between(-32_768, 32_767)))
+}
+
+// Random logs of the same lengths. With a tolerance of 0, most of their readings are wild.
+pub fn random_like(logs: [List<Temperature>]) -> List<List<Temperature>> {
+  var rng = random.new(1222)
+  logs.map(log => random_log(edit rng, log.size))
 }

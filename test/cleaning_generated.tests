@@ -19,7 +19,7 @@ test "it agrees with sorting at every length up to 100" (seed: u32) {
   }
 }
 
-// A position in this log doesn't fit in 16 bits. test/archive.sh tries far longer ones.
+// A position in this log doesn't fit in 16 bits. test/cleaning.sh tries far longer ones.
 test "it agrees with sorting on a whole day at a reading a second" {
   window = each(windows)
   var rng = random.new(1222)
