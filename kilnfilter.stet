@@ -155,12 +155,7 @@ pub fn list_spikes(
     )
   }
 
-  if share == 0 {
-    return wild.spikes(log, clean(log, window), window, tolerance)
-  }
-
-  // A repaired log differs from the logged one just at the wild readings, and by their errors.
-  wild.spikes(log, repair(log, window, tolerance, share), window, 0)
+  wild.find_spikes(log, clean(log, window), window, tolerance, share)
 }
 
 fn clean_with<size>(log: [Temperature], edit cleaned: [Temperature]) {
