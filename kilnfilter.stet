@@ -164,7 +164,7 @@ fn clean_with<size>(log: [Temperature], edit cleaned: [Temperature]) {
   claim is_cleaned(log, size, cleaned)
 
   reach = size / 2
-  sliding.medians<size>(log, edit cleaned[reach..log.size - reach])
+  sliding.write_medians<size>(log, edit cleaned[reach..log.size - reach])
   fill_ends(edit cleaned, reach)
 }
 
@@ -181,14 +181,14 @@ fn clean_long<size>(log: [Temperature]) -> List<Temperature> {
   // The head is as long as a step, so that the rows after it don't straddle cache lines.
   head = twins.step
   cleaned.grow_to(head, 0)
-  sliding.medians<size>(log[..head + reach], edit cleaned[reach..])
+  sliding.write_medians<size>(log[..head + reach], edit cleaned[reach..])
 
   body = (log.size - head - size) / sliding.block * sliding.block
   sliding.append_medians<size>(log[head - reach..], body, edit cleaned)
 
   tail = head + body
   cleaned.grow_to(log.size, 0)
-  sliding.medians<size>(log[tail - reach..], edit cleaned[tail..log.size - reach])
+  sliding.write_medians<size>(log[tail - reach..], edit cleaned[tail..log.size - reach])
 
   // The head, the body and the tail join up, and cover every window that's centered.
   prove every at in reach..log.size - reach {

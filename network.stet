@@ -19,29 +19,30 @@ pub data Quad<lanes> { bottom: Pair<lanes>, top: Pair<lanes> }
 
 // Returns the medians of the windows that start at `at`, `at + 1` and so on. The size is generic so
 // that the choice of network is made when the program is built.
-pub inline fn medians<size, lanes>(log: [Temperature], at: Size) -> [Temperature; lanes] {
+pub inline fn row_of_medians<size, lanes>(log: [Temperature], at: Size) -> [Temperature; lanes] {
   require size is 3 | 5 | 7 | 9, at + lanes + size - 1 <= log.size
 
   claim every lane in 0..lanes { is_median(log[at + lane..at + lane + size], result[lane]) }
 
-  a = pair_at<lanes>(log, at + 1)
+  a = neighbor_pairs<lanes>(log, at + 1)
   middle = if size == 3 {
     a
   } else if size == 5 {
-    middle_of_4(a, pair_at<lanes>(log, at + 3))
+    middle_of_4(a, neighbor_pairs<lanes>(log, at + 3))
   } else if size == 7 {
-    middle_of_6(a, merge(pair_at<lanes>(log, at + 3), pair_at<lanes>(log, at + 5)))
+    middle_of_6(a, merge(neighbor_pairs<lanes>(log, at + 3), neighbor_pairs<lanes>(log, at + 5)))
   } else {
     middle_of_8(
-      merge(a, pair_at<lanes>(log, at + 3)),
-      merge(pair_at<lanes>(log, at + 5), pair_at<lanes>(log, at + 7)),
+      merge(a, neighbor_pairs<lanes>(log, at + 3)),
+      merge(neighbor_pairs<lanes>(log, at + 5), neighbor_pairs<lanes>(log, at + 7)),
     )
   }
 
   hold_between(middle, rows.load<lanes>(log, at))
 }
 
-inline fn pair_at<lanes>(log: [Temperature], at: Size) -> Pair<lanes> {
+// Sorts the pairs of readings that start at `at`, `at + 1` and so on.
+inline fn neighbor_pairs<lanes>(log: [Temperature], at: Size) -> Pair<lanes> {
   require at + lanes + 1 <= log.size
 
   sort(rows.load<lanes>(log, at), rows.load<lanes>(log, at + 1))

@@ -1,6 +1,6 @@
 import ./plain
 
-fn median<size>(window: [Temperature]) -> Temperature { medians<size, 1>(window, 0)[0] }
+fn median<size>(window: [Temperature]) -> Temperature { row_of_medians<size, 1>(window, 0)[0] }
 
 fn check_every_pattern<size>() {
   for pattern in 0..(1 << size) {

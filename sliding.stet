@@ -13,7 +13,7 @@ const write_ahead = 256
 pub const block = 512
 
 // Sets `out[at]` to the median of the window that starts at `log[at]`, for every whole window.
-pub fn medians<size>(log: [Temperature], edit out: [Temperature]) {
+pub fn write_medians<size>(log: [Temperature], edit out: [Temperature]) {
   require size is 3 | 5 | 7 | 9, out.size == log.size - size + 1
 
   claim are_medians(log, size, out)
@@ -71,7 +71,7 @@ simd fn by_narrow_rows<size>(log: [Temperature], edit out: [Temperature]) {
   } else if out.size >= 8 {
     by_rows<size, 8>(log, edit out)
   } else {
-    for at in 0..out.size { out[at] = network.medians<size, 1>(log, at)[0] }
+    for at in 0..out.size { out[at] = network.row_of_medians<size, 1>(log, at)[0] }
   }
 }
 
@@ -84,14 +84,14 @@ inline fn by_rows<size, lanes>(log: [Temperature], edit out: [Temperature]) {
   for at in 0..last_row by lanes {
     invariant every i in 0..at { is_median(log[i..i + size], out[i]) }
 
-    rows.store(edit out, at, network.medians<size, lanes>(log, at))
+    rows.store(edit out, at, network.row_of_medians<size, lanes>(log, at))
   }
 
-  rows.store(edit out, last_row, network.medians<size, lanes>(log, last_row))
+  rows.store(edit out, last_row, network.row_of_medians<size, lanes>(log, last_row))
 }
 
-// Like `medians`, but adds the first `count` medians to the end of a list, which saves filling its
-// memory with zeros first.
+// Like `write_medians`, but adds the first `count` medians to the end of a list, which saves
+// filling its memory with zeros first.
 pub simd fn append_medians<size>(log: [Temperature], count: Size, edit out: List<Temperature>) {
   require size is 3 | 5 | 7 | 9, count % block == 0, log.size >= count + size - 1
 

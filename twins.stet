@@ -35,8 +35,8 @@ pub inline fn sweep<size>(log: [Temperature], half: Size, emit: fn(Int, Row, Row
     // The row before has the sorted pairs and quads that this row's twins share with it.
     invariant is_ready(previous, log, size, at, half)
 
-    pair = pair_at(log, at + size - 2, half)
-    current = Sorted { pair, quad: network.merge(step_back(previous.pair, pair, 2), pair) }
+    pair = woven_pairs(log, at + size - 2, half)
+    current = Sorted { pair, quad: network.merge(step_pair_back(previous.pair, pair, 2), pair) }
     middle = middle_of_shared<size>(previous, current)
     proof sharing_is_right<size>(previous, current, log, at, half)
     previous = current
@@ -95,26 +95,26 @@ inline fn before_start<size>(log: [Temperature], half: Size) -> Sorted {
 
   claim is_ready(result, log, size, 0, half)
 
-  first = pair_at(log, 1, half)
-  pair = step_back(first, first, lanes - (size - 3))
+  first = woven_pairs(log, 1, half)
+  pair = step_pair_back(first, first, lanes - (size - 3))
   proof if size == 9 {
-    merge_is_right(step_back(pair, pair, 2), pair, log, size - 4 - lanes, half, lanes - 4)
+    merge_is_right(step_pair_back(pair, pair, 2), pair, log, size - 4 - lanes, half, lanes - 4)
   }
 
-  Sorted { pair, quad: network.merge(step_back(pair, pair, 2), pair) }
+  Sorted { pair, quad: network.merge(step_pair_back(pair, pair, 2), pair) }
 }
 
 inline fn middle_of_shared<size>(previous: Sorted, current: Sorted) -> Pair<lanes> {
   if size == 3 {
     current.pair
   } else if size == 5 {
-    network.middle_of_4(step_back(previous.pair, current.pair, 2), current.pair)
+    network.middle_of_4(step_pair_back(previous.pair, current.pair, 2), current.pair)
   } else if size == 7 {
-    network.middle_of_6(step_back(previous.pair, current.pair, 4), current.quad)
+    network.middle_of_6(step_pair_back(previous.pair, current.pair, 4), current.quad)
   } else {
     earlier = Quad {
-      bottom: step_back(previous.quad.bottom, current.quad.bottom, 4),
-      top: step_back(previous.quad.top, current.quad.top, 4),
+      bottom: step_pair_back(previous.quad.bottom, current.quad.bottom, 4),
+      top: step_pair_back(previous.quad.top, current.quad.top, 4),
     }
 
     network.middle_of_8(earlier, current.quad)
@@ -122,7 +122,7 @@ inline fn middle_of_shared<size>(previous: Sorted, current: Sorted) -> Pair<lane
 }
 
 // Sorts the pairs of readings that start at `at`, `at + 2` and so on, in each half.
-inline fn pair_at(log: [Temperature], at: Size, half: Size) -> Pair<lanes> {
+inline fn woven_pairs(log: [Temperature], at: Size, half: Size) -> Pair<lanes> {
   require at >= 1, half >= 1, half + at + lanes <= log.size
 
   claim holds_middles(result, log, 2, at, half, 0)
@@ -141,7 +141,8 @@ inline fn weave(log: [Temperature], front: Size, back: Size) -> Row {
   rows.blend(rows.load<lanes>(log, front), rows.load<lanes>(log, back - 1))
 }
 
-inline fn step_back(previous: Pair<lanes>, pair: Pair<lanes>, count: Size) -> Pair<lanes> {
+// Does `rows.step_back` to both rows of a pair.
+inline fn step_pair_back(previous: Pair<lanes>, pair: Pair<lanes>, count: Size) -> Pair<lanes> {
   require count <= lanes
 
   Pair {

@@ -67,14 +67,15 @@ proof fn sharing_is_right<size>(
 ) {
   require size is 3 | 5 | 7 | 9, is_ready(previous, log, size, at, half)
   require holds_middles(current.pair, log, 2, at + size - 2, half, 0)
-  require current.quad == network.merge(step_back(previous.pair, current.pair, 2), current.pair)
+  require current.quad
+    == network.merge(step_pair_back(previous.pair, current.pair, 2), current.pair)
 
   claim holds_middles(middle_of_shared<size>(previous, current), log, size - 1, at + 1, half, 0)
   claim is_ready(current, log, size, at + lanes, half)
 
   if size > 3 {
     merge_is_right(
-      step_back(previous.pair, current.pair, 2),
+      step_pair_back(previous.pair, current.pair, 2),
       current.pair,
       log,
       at + size - 4,
@@ -84,13 +85,19 @@ proof fn sharing_is_right<size>(
   }
 
   if size == 7 {
-    middle_of_6_is_right(step_back(previous.pair, current.pair, 4), current.quad, log, at + 1, half)
+    middle_of_6_is_right(
+      step_pair_back(previous.pair, current.pair, 4),
+      current.quad,
+      log,
+      at + 1,
+      half,
+    )
   }
 
   if size == 9 {
     earlier = Quad {
-      bottom: step_back(previous.quad.bottom, current.quad.bottom, 4),
-      top: step_back(previous.quad.top, current.quad.top, 4),
+      bottom: step_pair_back(previous.quad.bottom, current.quad.bottom, 4),
+      top: step_pair_back(previous.quad.top, current.quad.top, 4),
     }
 
     middle_of_8_is_right(earlier, current.quad, log, at + 1, half)

@@ -4,7 +4,7 @@ import /bench/made_up
 import /plain
 import ./checks { at_each_length, check, lengths_up_to, year }
 
-fn check_log(log: [Temperature], window: Window) {
+fn check_cleaning(log: [Temperature], window: Window) {
   expected = plain.clean(log, window)
   var buffer = List.filled(log.size, Temperature(-77))
   kilnfilter.clean_into(log, window, edit buffer)
@@ -28,7 +28,7 @@ fn lengths_to_try() -> List<Size> {
 fn main() {
   archive = made_up.archive()
   for window in made_up.windows {
-    for log in archive { check_log(log, window) }
-    at_each_length(lengths_to_try(), log => check_log(log, window))
+    for log in archive { check_cleaning(log, window) }
+    at_each_length(lengths_to_try(), log => check_cleaning(log, window))
   }
 }

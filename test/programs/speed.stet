@@ -24,7 +24,7 @@ fn check_within(limit: Duration, timings: [Timing], trial: Str) {
   }
 }
 
-fn check_cleaning(archive: [List<Temperature>], window: Window) {
+fn check_cleaning_speed(archive: [List<Temperature>], window: Window) {
   calls: List<Call> = [:clean, :clean_into]
   settings = Settings { window }
   whole = best_times(calls, archive, settings, passes: 1)
@@ -54,7 +54,7 @@ fn main() {
   archive = made_up.archive()
   random_logs = made_up.random_like(archive)
   for window in made_up.windows {
-    check_cleaning(archive, window)
+    check_cleaning_speed(archive, window)
     for share in made_up.shares {
       check_rare_spikes(archive, Settings { window, tolerance: made_up.tolerance, share })
       check_mostly_wild(random_logs, Settings { window, tolerance: 0, share })

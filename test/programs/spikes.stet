@@ -8,7 +8,7 @@ import ./checks { at_each_length, check, lengths_up_to, year }
 // On a random log, these make most of the readings wild, a fifth of them, and hardly any.
 const tolerances: List<Tolerance> = [0, 32_768, 55_000]
 
-fn check_log(log: [Temperature], window: Window, tolerance: Tolerance) {
+fn check_spikes(log: [Temperature], window: Window, tolerance: Tolerance) {
   for share in made_up.shares {
     trial = "{log.size} readings with window {window}, tolerance {tolerance} and share {share}"
     expected = plain.repair(log, window, tolerance, share)
@@ -29,12 +29,12 @@ fn check_log(log: [Temperature], window: Window, tolerance: Tolerance) {
 fn main() {
   archive = made_up.archive()
   for window in made_up.windows {
-    for log in archive { check_log(log, window, made_up.tolerance) }
+    for log in archive { check_spikes(log, window, made_up.tolerance) }
     at_each_length(lengths_up_to(600), log => {
-      for tolerance in tolerances { check_log(log, window, tolerance) }
+      for tolerance in tolerances { check_spikes(log, window, tolerance) }
     })
   }
 
   // The share overtakes this tolerance too, since a random log's peak is soon near the hottest.
-  at_each_length([year], log => check_log(log, 3, 1000))
+  at_each_length([year], log => check_spikes(log, 3, 1000))
 }
