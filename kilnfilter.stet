@@ -11,7 +11,7 @@ must not panic
 
 import ./model { are_spikes, is_cleaned, is_median, is_repaired }
 import ./plain
-import ./readings
+import ./readings { is_window }
 import ./sliding
 import ./twins
 import ./wild
@@ -159,7 +159,7 @@ pub fn list_spikes(
 }
 
 fn clean_with<size>(log: [Temperature], edit cleaned: [Temperature]) {
-  require size is 3 | 5 | 7 | 9, size <= log.size, cleaned.size == log.size
+  require is_window(size), size <= log.size, cleaned.size == log.size
 
   claim is_cleaned(log, size, cleaned)
 
@@ -170,7 +170,7 @@ fn clean_with<size>(log: [Temperature], edit cleaned: [Temperature]) {
 
 // Gives `clean_with`'s answer, but writes nearly all of the new list only once.
 fn clean_long<size>(log: [Temperature]) -> List<Temperature> {
-  require size is 3 | 5 | 7 | 9, log.size >= long_log
+  require is_window(size), log.size >= long_log
 
   claim is_cleaned(log, size, result)
 

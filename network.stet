@@ -8,7 +8,7 @@
 // lets a network run on many windows at once, and what makes the test on two temperatures
 // exhaustive.
 import ./model { is_median }
-import ./readings { Temperature }
+import ./readings { Temperature, is_window }
 import ./rows { higher, lower }
 
 // In each lane, two readings in rising order.
@@ -17,10 +17,9 @@ pub data Pair<lanes> { low: [Temperature; lanes], high: [Temperature; lanes] }
 // In each lane, four readings in rising order.
 pub data Quad<lanes> { bottom: Pair<lanes>, top: Pair<lanes> }
 
-// Returns the medians of the windows that start at `at`, `at + 1` and so on. The size is generic so
-// that the choice of network is made when the program is built.
+// Returns the medians of the windows that start at `at`, `at + 1` and so on.
 pub inline fn row_of_medians<size, lanes>(log: [Temperature], at: Size) -> [Temperature; lanes] {
-  require size is 3 | 5 | 7 | 9, at + lanes + size - 1 <= log.size
+  require is_window(size), at + lanes + size - 1 <= log.size
 
   claim every lane in 0..lanes { is_median(log[at + lane..at + lane + size], result[lane]) }
 

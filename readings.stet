@@ -7,6 +7,10 @@ pub type Temperature = i16
 // How many readings each median is taken from.
 pub type Window = Int where 3 <= it <= 9 and it % 2 == 1
 
+// The fast code takes its window as a generic `size`, so that each gets its own network when the
+// program is built. A generic size can't have a type such as Window, so that code requires this.
+pub inline fn is_window(size: Int) -> Bool { Window.of(size) is not none }
+
 // How far a reading may be from its cleaned value without being wild, in tenths of a degree.
 pub type Tolerance = Int where 0 <= it <= 65_535
 

@@ -1,7 +1,7 @@
 // Runs a median network along a log, with one window in each lane of a vector.
 import ./model { are_medians, is_median }
 import ./network
-import ./readings { Temperature }
+import ./readings { Temperature, is_window }
 import ./rows
 import ./twins
 
@@ -14,7 +14,7 @@ pub const block = 512
 
 // Sets `out[at]` to the median of the window that starts at `log[at]`, for every whole window.
 pub fn write_medians<size>(log: [Temperature], edit out: [Temperature]) {
-  require size is 3 | 5 | 7 | 9, out.size == log.size - size + 1
+  require is_window(size), out.size == log.size - size + 1
 
   claim are_medians(log, size, out)
 
@@ -27,7 +27,7 @@ pub fn write_medians<size>(log: [Temperature], edit out: [Temperature]) {
 
 // Keep narrow rows out of this function, or it may lose its version for AVX-512.
 simd fn by_twins<size>(log: [Temperature], edit out: [Temperature]) {
-  require size is 3 | 5 | 7 | 9, out.size == log.size - size + 1, out.size >= twins.step
+  require is_window(size), out.size == log.size - size + 1, out.size >= twins.step
 
   claim are_medians(log, size, out)
 
@@ -41,7 +41,7 @@ simd fn by_twins<size>(log: [Temperature], edit out: [Temperature]) {
 }
 
 inline fn whole_steps<size>(log: [Temperature], edit out: [Temperature]) {
-  require size is 3 | 5 | 7 | 9, out.size >= twins.step, out.size % twins.step == 0
+  require is_window(size), out.size >= twins.step, out.size % twins.step == 0
   require log.size >= out.size + size - 1
 
   claim are_medians(log, size, out)
@@ -62,7 +62,7 @@ inline fn whole_steps<size>(log: [Temperature], edit out: [Temperature]) {
 
 // A log that's too short for twins gets the widest row that it can fill.
 simd fn by_narrow_rows<size>(log: [Temperature], edit out: [Temperature]) {
-  require size is 3 | 5 | 7 | 9, out.size == log.size - size + 1
+  require is_window(size), out.size == log.size - size + 1
 
   claim are_medians(log, size, out)
 
@@ -76,7 +76,7 @@ simd fn by_narrow_rows<size>(log: [Temperature], edit out: [Temperature]) {
 }
 
 inline fn by_rows<size, lanes>(log: [Temperature], edit out: [Temperature]) {
-  require size is 3 | 5 | 7 | 9, out.size == log.size - size + 1, 0 < lanes <= out.size
+  require is_window(size), out.size == log.size - size + 1, 0 < lanes <= out.size
 
   claim are_medians(log, size, out)
 
@@ -93,7 +93,7 @@ inline fn by_rows<size, lanes>(log: [Temperature], edit out: [Temperature]) {
 // Like `write_medians`, but adds the first `count` medians to the end of a list, which saves
 // filling its memory with zeros first.
 pub simd fn append_medians<size>(log: [Temperature], count: Size, edit out: List<Temperature>) {
-  require size is 3 | 5 | 7 | 9, count % block == 0, log.size >= count + size - 1
+  require is_window(size), count % block == 0, log.size >= count + size - 1
 
   spec kept = (old out).size
   claim out.size == kept + count, out[..kept] == old out

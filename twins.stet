@@ -11,7 +11,7 @@ part proofs/twins
 
 import ./model { has_rank, is_median }
 import ./network { Pair, Quad }
-import ./readings { Temperature }
+import ./readings { Temperature, is_window }
 import ./rows
 
 // A row of this many readings is one AVX-512 vector, two with AVX2, or four on arm64.
@@ -28,7 +28,7 @@ data Sorted { pair: Pair<lanes>, quad: Quad<lanes> }
 // Finds the medians of the first `2 * half` windows. It calls `emit(at, front, back)` with the rows
 // of medians whose windows start at `at` and at `half + at`, in rising order of `at`.
 pub inline fn sweep<size>(log: [Temperature], half: Size, emit: fn(Int, Row, Row)) {
-  require size is 3 | 5 | 7 | 9, half >= lanes, half % lanes == 0, log.size >= 2 * half + size - 1
+  require is_window(size), half >= lanes, half % lanes == 0, log.size >= 2 * half + size - 1
 
   var previous = before_start<size>(log, half)
   for at in 0..half by lanes {
@@ -54,7 +54,7 @@ inline fn finish_twins<size>(
   at: Size,
   half: Size,
 ) -> (Row, Row) {
-  require size is 3 | 5 | 7 | 9, half >= 1, half + at + lanes + size - 1 <= log.size
+  require is_window(size), half >= 1, half + at + lanes + size - 1 <= log.size
   proved require holds_middles(middle, log, size - 1, at + 1, half, 0)
 
   claim every i in at..at + lanes { is_median(log[i..i + size], result.0[i - at]) }
@@ -91,7 +91,7 @@ inline fn finish_twins<size>(
 // Stands in for the row before the first. Only its last `size - 3` lanes matter, which hold the
 // pairs that the first twins share, apart from their last.
 inline fn before_start<size>(log: [Temperature], half: Size) -> Sorted {
-  require size is 3 | 5 | 7 | 9, half >= 1, log.size >= half + lanes + 1
+  require is_window(size), half >= 1, log.size >= half + lanes + 1
 
   claim is_ready(result, log, size, 0, half)
 

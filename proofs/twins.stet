@@ -51,7 +51,7 @@ spec fn holds_quads(quad: Quad<lanes>, log: [Temperature], at: Int, half: Int, f
 
 // The row before the one at `at` is right in the lanes that are shifted in from it.
 spec fn is_ready(previous: Sorted, log: [Temperature], size: Int, at: Int, half: Int) -> Bool {
-  require size is 3 | 5 | 7 | 9
+  require is_window(size)
 
   holds_middles(previous.pair, log, 2, at - lanes + size - 2, half, lanes - (size - 3))
     and (size < 9 or holds_quads(previous.quad, log, at - lanes + size - 4, half, lanes - 4))
@@ -65,7 +65,7 @@ proof fn sharing_is_right<size>(
   at: Int,
   half: Int,
 ) {
-  require size is 3 | 5 | 7 | 9, is_ready(previous, log, size, at, half)
+  require is_window(size), is_ready(previous, log, size, at, half)
   require holds_middles(current.pair, log, 2, at + size - 2, half, 0)
   require current.quad
     == network.merge(step_pair_back(previous.pair, current.pair, 2), current.pair)
@@ -143,7 +143,7 @@ proof fn middle_of_8_is_right(
 
 // Either twin's median is its own reading, held between the middle two that they share.
 proof fn twins_are_right(middle: Pair<lanes>, lane: Int, log: [Temperature], at: Int, size: Int) {
-  require size is 3 | 5 | 7 | 9, 0 <= lane < lanes, 0 <= at, at + size < log.size
+  require is_window(size), 0 <= lane < lanes, 0 <= at, at + size < log.size
   require is_middle(middle, lane, log, at + 1, size - 1)
 
   spec low = middle.low[lane]
