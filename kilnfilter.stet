@@ -39,7 +39,10 @@ pub type Share = readings.Share
 // it.
 pub type Spike = readings.Spike
 
-// A shorter log's result is made of zeros and then overwritten, which costs little in the cache.
+// `clean` has two paths, and a log of at least this many readings takes the long one. The short one
+// makes a list of zeros for `clean_into` to overwrite, which costs little while the list is in the
+// cache. On a long log, writing everything twice shows, so `clean_long` appends to the list
+// instead. It works in whole blocks, and so has nothing to gain on a short log.
 const long_log = 2048
 
 // Returns the log with each reading replaced by the median of the window around it.
@@ -183,6 +186,9 @@ fn clean_long<size>(log: [Temperature]) -> List<Temperature> {
   cleaned.grow_to(head, 0)
   sliding.write_medians<size>(log[..head + reach], edit cleaned[reach..])
 
+  // Medians can only be appended in whole blocks. The body has as many as still leave a window of
+  // readings for the tail, so the tail has from `size` to `size + block - 1`. Its last `reach` have
+  // no centered window, and are left for `fill_ends`.
   body = (log.size - head - size) / sliding.block * sliding.block
   sliding.append_medians<size>(log[head - reach..], body, edit cleaned)
 

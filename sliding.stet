@@ -5,9 +5,14 @@ import ./readings { Temperature, is_window }
 import ./rows
 import ./twins
 
-// How many readings ahead each half of a log, and of its result, is fetched into the cache.
+// How many readings ahead each half of a log, and of its result, is fetched into the cache. Each
+// half moves on by a row at each step, so the log is fetched 32 steps before it's needed.
 const read_ahead = 1024
 const write_ahead = 256
+
+// When appending, the two halves share a block, and together move along the log by two rows at each
+// step. So the same 32 steps reach twice as far.
+const block_read_ahead = 2 * read_ahead
 
 // A list grows by this many medians at a time. With more, writing overlaps less with computing.
 pub const block = 512
@@ -120,8 +125,8 @@ pub simd fn append_medians<size>(log: [Temperature], count: Size, edit out: List
         is_median(log[i..i + size], waiting[i - start - half])
       }
 
-      log.prefetch(start + at + 2 * read_ahead)
-      log.prefetch(start + half + at + 2 * read_ahead)
+      log.prefetch(start + at + block_read_ahead)
+      log.prefetch(start + half + at + block_read_ahead)
       out.extend(front)
       rows.store(edit waiting, at, back)
     })
