@@ -3,7 +3,51 @@
 // file is only here for its proofs, and the package's users can't import it.
 import ./kilnfilter { clean, list_spikes, repair }
 import ./model { window_span }
+import ./plain
 import ./readings { Share, Spike, Temperature, Tolerance, Window }
+
+// The positions from `start` up to `end`, not including it.
+pub data Span { start: Size, end: Size } where start <= end
+
+pub spec fn Span.has(self, at: Int) -> Bool { @start <= at < @end }
+
+// The temperatures from `low` to `high`, including both. A real sensor wanders a little, so a
+// steady stretch needn't be a single temperature.
+pub data Band { low: Temperature, high: Temperature }
+
+pub spec fn Band.has(self, reading: Temperature) -> Bool { @low <= reading <= @high }
+
+// Whether that position is in one of the spikes.
+pub spec fn covers(spikes: [Spike], at: Int) -> Bool {
+  any k in 0..spikes.size { spikes[k].start <= at < spikes[k].start + spikes[k].length }
+}
+
+// The run stays inside the band, and goes on for more than half the window.
+pub spec fn is_lasting(log: [Temperature], window: Window, held: Band, run: Span) -> Bool {
+  run.end <= log.size
+    and 2 * (run.end - run.start) > window
+    and every i in run.start..run.end { held.has(log[i]) }
+}
+
+// The stretch stays inside the band, apart from one spike that's shorter than half the window. It's
+// at least a window long, and goes on for half a window each way from `at`, unless the log ends
+// first. A log that's shorter than the window counts as the window.
+pub spec fn is_steady_around(
+  log: [Temperature],
+  window: Window,
+  steady: Band,
+  stretch: Span,
+  spike: Span,
+  at: Size,
+) -> Bool {
+  stretch.has(at)
+    and stretch.end <= log.size
+    and stretch.end - stretch.start >= min(window, log.size)
+    and 2 * (spike.end - spike.start) < min(window, log.size)
+    and every i in stretch.start..stretch.end { spike.has(i) or steady.has(log[i]) }
+    and (stretch.start == 0 or at - window / 2 >= stretch.start)
+    and (stretch.end == log.size or at + window / 2 < stretch.end)
+}
 
 // Readings that stay inside a band for more than half the window come out inside that band. So a
 // jump between two such bands is neither blurred nor moved, and a temperature that holds exactly
@@ -15,8 +59,7 @@ pub proof fn lasting_temperature_stays(
   run: Span,
   at: Size,
 ) {
-  require run.has(at), run.end <= log.size, 2 * (run.end - run.start) > window
-  require every i in run.start..run.end { held.has(log[i]) }
+  require is_lasting(log, window, held, run), run.has(at)
 
   claim held.has(clean(log, window)[at])
 
@@ -31,9 +74,8 @@ pub proof fn lasting_temperature_stays(
   )
 }
 
-// A stretch stays inside a steady band, apart from one spike that's shorter than half the window.
-// Its readings all come out inside that band, wherever the stretch goes on for half a window each
-// way or the log ends first. A log that's shorter than the window counts as the window.
+// On a stretch that's steady apart from one short spike, a reading comes out inside the steady
+// band.
 pub proof fn short_spike_disappears(
   log: [Temperature],
   window: Window,
@@ -42,12 +84,7 @@ pub proof fn short_spike_disappears(
   spike: Span,
   at: Size,
 ) {
-  require stretch.has(at), stretch.end <= log.size
-  require stretch.end - stretch.start >= min(window, log.size)
-  require 2 * (spike.end - spike.start) < min(window, log.size)
-  require every i in stretch.start..stretch.end { spike.has(i) or steady.has(log[i]) }
-  require stretch.start == 0 or at - window / 2 >= stretch.start
-  require stretch.end == log.size or at + window / 2 < stretch.end
+  require is_steady_around(log, window, steady, stretch, spike, at)
 
   claim steady.has(clean(log, window)[at])
 
@@ -166,8 +203,7 @@ pub proof fn lasting_temperature_is_no_spike(
   run: Span,
   at: Size,
 ) {
-  require run.has(at), run.end <= log.size, 2 * (run.end - run.start) > window
-  require every i in run.start..run.end { held.has(log[i]) }
+  require is_lasting(log, window, held, run), run.has(at)
   require held.high - held.low <= tolerance
 
   claim not covers(list_spikes(log, window, tolerance, share), at)
@@ -178,7 +214,7 @@ pub proof fn lasting_temperature_is_no_spike(
   repairing_changes_what_is_listed(log, window, tolerance, share, at)
 }
 
-// On a stretch like that of `short_spike_disappears`, a reading that's further outside the band
+// On a stretch that's steady apart from one short spike, a reading that's further outside the band
 // than the tolerance that applies to it is never missed. And no good reading is blamed for a spike
 // beside it.
 pub proof fn short_spike_is_caught(
@@ -191,12 +227,7 @@ pub proof fn short_spike_is_caught(
   spike: Span,
   at: Size,
 ) {
-  require stretch.has(at), stretch.end <= log.size
-  require stretch.end - stretch.start >= min(window, log.size)
-  require 2 * (spike.end - spike.start) < min(window, log.size)
-  require every i in stretch.start..stretch.end { spike.has(i) or steady.has(log[i]) }
-  require stretch.start == 0 or at - window / 2 >= stretch.start
-  require stretch.end == log.size or at + window / 2 < stretch.end
+  require is_steady_around(log, window, steady, stretch, spike, at)
 
   spec is_listed = covers(list_spikes(log, window, tolerance, share), at)
   spec allowed = model.tolerance_at(clean(log, window), tolerance, share, at)
@@ -210,21 +241,11 @@ pub proof fn short_spike_is_caught(
   repairing_changes_what_is_listed(log, window, tolerance, share, at)
 }
 
-// With a share of 0, which is what a call without one gets, only the given tolerance counts.
-pub proof fn zero_share_changes_nothing(
-  log: [Temperature],
-  window: Window,
-  tolerance: Tolerance,
-  at: Size,
-) {
-  require at < log.size
-
-  spec cleaned = clean(log, window)[at]
-  spec is_wild = (Int(log[at]) - cleaned).abs() > tolerance
-  claim covers(list_spikes(log, window, tolerance), at) == is_wild
-  claim repair(log, window, tolerance)[at] == if is_wild { cleaned } else { log[at] }
-
-  repairing_changes_what_is_listed(log, window, tolerance, 0, at)
+// A call that leaves the share out gets the answer for a share of 0. Then only the given tolerance
+// counts, as `share_goes_by_what_was_reached` shows.
+pub proof fn no_share_means_zero(log: [Temperature], window: Window, tolerance: Tolerance) {
+  claim list_spikes(log, window, tolerance) == plain.list_spikes(log, window, tolerance, share: 0)
+  claim repair(log, window, tolerance) == plain.repair(log, window, tolerance, share: 0)
 }
 
 // Raising the share never makes a good reading wild.
@@ -264,11 +285,6 @@ pub proof fn share_goes_by_what_was_reached(
     == (off_by > tolerance and every i in 0..=at { 1000 * off_by > share * cleaned[i] })
 
   repairing_changes_what_is_listed(log, window, tolerance, share, at)
-}
-
-// Whether that position is in one of the spikes.
-pub spec fn covers(spikes: [Spike], at: Int) -> Bool {
-  any k in 0..spikes.size { spikes[k].start <= at < spikes[k].start + spikes[k].length }
 }
 
 // The first `count` spikes cover every wild reading up to where the last of them ends.
@@ -359,14 +375,3 @@ proof fn count_steady_readings(inside: [Temperature], from: Int, to: Int, steady
     count >= inside.size - (to - from)
   }
 }
-
-// The positions from `start` up to `end`, not including it.
-pub data Span { start: Size, end: Size } where start <= end
-
-pub spec fn Span.has(self, at: Int) -> Bool { @start <= at < @end }
-
-// The temperatures from `low` to `high`, including both. A real sensor wanders a little, so a
-// steady stretch needn't be a single temperature.
-pub data Band { low: Temperature, high: Temperature }
-
-pub spec fn Band.has(self, reading: Temperature) -> Bool { @low <= reading <= @high }
