@@ -1,8 +1,15 @@
 // The filter's promises to a potter, proved of `clean`, `repair` and `list_spikes`. They hold of
 // the `_into` forms and of the plain versions too, which are proved to give the same answers. This
 // file is only here for its proofs, and the package's users can't import it.
+//
+// The words that the promises use come first. A promise is its `require` and `claim` lines. Any
+// calls after those only name what it follows from: other promises, or lemmas in
+// proofs/proved.stet.
+
+part proofs/proved
+
 import ./kilnfilter { clean, list_spikes, repair }
-import ./model { window_span }
+import ./model { window_at, window_span }
 import ./plain
 import ./readings { Share, Spike, Temperature, Tolerance, Window }
 
@@ -63,15 +70,7 @@ pub proof fn lasting_temperature_stays(
 
   claim held.has(clean(log, window)[at])
 
-  // The run fills more than half of this reading's window, so it holds the middle value.
-  spec span = window_span(log, window, at)
-  spec inside = log[span.0..span.1]
-  count_steady_readings(
-    inside,
-    max(run.start, span.0) - span.0,
-    min(run.end, span.1) - span.0,
-    held,
-  )
+  run_fills_window(log, window, held, run, at)
 }
 
 // On a stretch that's steady apart from one short spike, a reading comes out inside the steady
@@ -88,12 +87,7 @@ pub proof fn short_spike_disappears(
 
   claim steady.has(clean(log, window)[at])
 
-  // The steady readings on the two sides of the spike outnumber it.
-  spec span = window_span(log, window, at)
-  spec inside = log[span.0..span.1]
-  spec from = spike.start.clamp(span.0, span.1) - span.0
-  spec to = spike.end.clamp(span.0, span.1) - span.0
-  count_steady_readings(inside, from, to, steady)
+  spike_is_outnumbered(log, window, steady, stretch, spike, at)
 }
 
 // Each cleaned reading is one that was logged less than a window away.
@@ -134,16 +128,7 @@ pub proof fn repairing_changes_what_is_listed(
   claim (repaired[at] != log[at]) == covers(spikes, at)
   claim if covers(spikes, at) { repaired[at] == clean(log, window)[at] }
 
-  wild_readings_are_covered(
-    log,
-    clean(log, window),
-    window,
-    tolerance,
-    share,
-    spikes,
-    spikes.size,
-    at,
-  )
+  wild_reading_is_listed(log, window, tolerance, share, at)
 }
 
 // However a log goes on, a settled spike keeps its place in the list and all of its details. The
@@ -164,31 +149,7 @@ pub proof fn settled_spike_stays(
     k < later.size and every i in 0..=k { spikes[i].is_settled and later[i] == spikes[i] }
   }
 
-  if k < spikes.size and spikes[k].is_settled {
-    if k > 0 {
-      settled_spike_stays(log, longer, window, tolerance, share, k - 1)
-    }
-
-    // Every window up to that of the good reading after the spike is already whole.
-    prove every at in 0..=spikes[k].start + spikes[k].length {
-      clean(longer, window)[at] == clean(log, window)[at]
-    } by {
-      cleaned_reading_stays(log, longer, window, at)
-    }
-
-    next_spike_stays(
-      log,
-      clean(log, window),
-      longer,
-      clean(longer, window),
-      window,
-      tolerance,
-      share,
-      spikes,
-      later,
-      k,
-    )
-  }
+  spikes_stay_up_to(log, longer, window, tolerance, share, k)
 }
 
 // Readings that stay for more than half the window inside a band that's no wider than the tolerance
@@ -285,93 +246,4 @@ pub proof fn share_goes_by_what_was_reached(
     == (off_by > tolerance and every i in 0..=at { 1000 * off_by > share * cleaned[i] })
 
   repairing_changes_what_is_listed(log, window, tolerance, share, at)
-}
-
-// The first `count` spikes cover every wild reading up to where the last of them ends.
-proof fn wild_readings_are_covered(
-  log: [Temperature],
-  cleaned: [Temperature],
-  window: Window,
-  tolerance: Tolerance,
-  share: Share,
-  spikes: [Spike],
-  count: Int,
-  at: Size,
-) {
-  require model.are_spikes(log, cleaned, window, tolerance, share, spikes),
-    0 <= count <= spikes.size
-
-  claim if at < model.end_of_first(spikes, count)
-      and model.is_wild(log, cleaned, tolerance, share, at) {
-    covers(spikes, at)
-  }
-
-  if count > 0 {
-    wild_readings_are_covered(log, cleaned, window, tolerance, share, spikes, count - 1, at)
-  }
-}
-
-// Later readings don't change a cleaned one whose window is already whole.
-proof fn cleaned_reading_stays(log: [Temperature], longer: [Temperature], window: Window, at: Int) {
-  require window <= log.size <= longer.size, longer[..log.size] == log
-  require 0 <= at, at + window / 2 < log.size
-
-  claim clean(longer, window)[at] == clean(log, window)[at]
-}
-
-// A settled spike only depends on where the one before it ends, and on the readings and cleaned
-// values up to its own end.
-proof fn next_spike_stays(
-  log: [Temperature],
-  cleaned: [Temperature],
-  longer: [Temperature],
-  recleaned: [Temperature],
-  window: Window,
-  tolerance: Tolerance,
-  share: Share,
-  spikes: [Spike],
-  later: [Spike],
-  k: Size,
-) {
-  require model.are_spikes(log, cleaned, window, tolerance, share, spikes)
-  require model.are_spikes(longer, recleaned, window, tolerance, share, later)
-  require log.size <= longer.size, k < spikes.size, k <= later.size, spikes[k].is_settled
-  require model.end_of_first(later, k) == model.end_of_first(spikes, k)
-  require every at in 0..=spikes[k].start + spikes[k].length {
-    longer[at] == log[at] and recleaned[at] == cleaned[at]
-  }
-
-  claim k < later.size and later[k] == spikes[k]
-
-  // The peak only looks back, so the same tolerances apply up to there.
-  prove every at in 0..=spikes[k].start + spikes[k].length {
-    model.peak_at(recleaned, at) == model.peak_at(cleaned, at)
-  }
-
-  // It's a spike of the longer log too, where only one spike can come next.
-  prove model.is_spike(longer, recleaned, window, tolerance, share, spikes[k])
-  prove model.are_good(
-    longer,
-    recleaned,
-    tolerance,
-    share,
-    model.end_of_first(later, k),
-    spikes[k].start,
-  )
-  prove model.is_wild(longer, recleaned, tolerance, share, later[k].start)
-
-  // Each begins at the first wild reading after the spike before.
-  prove later[k].start == spikes[k].start
-}
-
-// Counts the readings in a band that fills `from..to` of a window, or that fills all the rest of
-// it.
-proof fn count_steady_readings(inside: [Temperature], from: Int, to: Int, steady: Band) {
-  require 0 <= from <= to <= inside.size
-
-  spec count = inside.count(reading => steady.has(reading))
-  claim if every i in from..to { steady.has(inside[i]) } { count >= to - from }
-  claim if every i in 0..inside.size { from <= i < to or steady.has(inside[i]) } {
-    count >= inside.size - (to - from)
-  }
 }
