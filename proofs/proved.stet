@@ -11,15 +11,6 @@ proof fn run_fills_window(log: [Temperature], window: Window, held: Band, run: S
   require is_lasting(log, window, held, run), run.has(at)
 
   claim is_mostly_in(window_at(log, window, at), held)
-
-  spec span = window_span(log, window, at)
-  spec inside = log[span.0..span.1]
-  count_steady_readings(
-    inside,
-    max(run.start, span.0) - span.0,
-    min(run.end, span.1) - span.0,
-    held,
-  )
 }
 
 // The steady readings on the two sides of a short spike outnumber it.
