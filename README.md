@@ -156,4 +156,4 @@ To follow the proofs, read these in order. The longer steps are in proofs/.
 4. sliding.stet puts each median in its place, and kilnfilter.stet joins up the parts of a log.
 5. wild.stet repairs and lists, given the cleaned log.
 
-Each test file and script in test/ says at its top what it checks. bench/calls.stet prints each call's time, and bench/load.stet is the load for tuning `clean` with `stet profile`. Build those with `stet build`, since `stet run` doesn't optimize.
+Each test file and script in test/ says at its top what it checks. Three of the scripts build and run the programs in checks/. bench/calls.stet prints each call's time, and bench/load.stet is the load for tuning `clean` with `stet profile`. Build those with `stet build`, since `stet run` doesn't optimize.

@@ -1,4 +1,4 @@
-// The logs and settings that the benchmarks and test/programs share.
+// The logs and settings that the benchmarks and the programs in checks/ share.
 import kilnfilter { Share, Temperature, Tolerance, Window }
 import random
 

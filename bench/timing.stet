@@ -1,4 +1,4 @@
-// Times the package's calls, for bench/calls.stet and test/programs/speed.stet.
+// Times the package's calls, for bench/calls.stet and checks/speed.stet.
 import kilnfilter { Share, Temperature, Tolerance, Window }
 import ../plain
 

@@ -3,7 +3,7 @@
 import kilnfilter { Temperature, Window }
 import /bench/made_up
 import /bench/timing { Call, Settings, Timing, best_times, fast_calls }
-import ./checks { check }
+import ./common { check }
 
 // The archive has to take no more than seconds. The second limit is for repairing and listing with
 // a share, or where most readings are wild.

@@ -2,7 +2,7 @@
 import kilnfilter { Temperature, Window }
 import /bench/made_up
 import /plain
-import ./checks { at_each_length, check, lengths_up_to, year }
+import ./common { at_each_length, check, lengths_up_to, year }
 
 fn check_cleaning(log: [Temperature], window: Window) {
   expected = plain.clean(log, window)

@@ -3,7 +3,7 @@
 import kilnfilter { Temperature, Tolerance, Window }
 import /bench/made_up
 import /plain
-import ./checks { at_each_length, check, lengths_up_to, year }
+import ./common { at_each_length, check, lengths_up_to, year }
 
 // On a random log, these make most of the readings wild, a fifth of them, and hardly any.
 const tolerances: List<Tolerance> = [0, 32_768, 55_000]
